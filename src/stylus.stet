@@ -1,0 +1,139 @@
+// Reads a stylus trace from text.
+import ./units { Nanometers, nearest }
+
+// No stylus travels a meter up or down, or a kilometer along.
+const max_height_microns = 1_000_000.0
+const max_position_millimeters = 1_000_000.0
+
+pub type Height = Nanometers where -1_000_000_000 <= it <= 1_000_000_000
+
+// The distance between samples in nanometers, which needn't be whole.
+pub type Step = F64 where 1.0 <= it <= 2.0e12
+
+// Evenly spaced heights. `origin` is the position of the first.
+pub data Trace { origin: Nanometers = 0, step: Step, heights: List<Height> } where heights.size >= 2
+
+pub fn Trace.distance(self, samples: Int) -> Nanometers { nearest(F64(samples) * @step) }
+
+pub fn Trace.position(self, sample: Int) -> Nanometers { @origin + @distance(sample) }
+
+pub table Problem | message: LogLine {
+  not_numbers     | "expected a height, or a position and a height, with . as the decimal point"
+  out_of_range    | "that's too large for a position in mm or a height in µm"
+  wrong_units     | "the heading has to give positions in mm and heights in µm"
+  needs_step      | "there's a height but no position, so give --step, or add the position"
+  extra_step      | "there are two columns, but --step is for a file of heights alone"
+  too_few         | "a trace needs at least two samples"
+  not_rising      | "each position has to be at least a nanometer past the one before"
+  uneven          | "the positions aren't evenly spaced"
+}
+
+pub data BadTrace { problem: Problem, line: Int? = none }
+
+data Sample { line: Int, position: F64, height: Height }
+
+const separators = ascii_set(",; \t")
+const non_letters = ascii_set_where(c => c is not 'a'..='z')
+const unit_names: List<Text> = ["m", "cm", "mm", "um", "nm", "in", "inch", "inches", "uin"]
+
+// Each line has a position in mm and a height in µm, or just the height if `step` is given.
+pub fn parse(text: Str, step: Step?) -> Trace {
+  samples = read_samples(text, has_positions: step is none)
+  if samples.size < 2 { fail BadTrace { problem: :too_few } }
+
+  Trace {
+    origin: nearest(samples[0].position),
+    step: step else even_step(samples),
+    heights: samples.map(sample => sample.height),
+  }
+}
+
+fn read_samples(text: Str, has_positions: Bool) -> List<Sample> {
+  var samples = List<Sample>(), may_be_heading = true
+  for index, content in text.trim_prefix("\u{feff}").lines() {
+    if content.is_blank() or content.trim().starts_with("#") { continue }
+
+    line = index + 1
+    fields = content.split_in(separators).filter(field => not field.is_empty())
+    if may_be_heading and is_heading(fields) {
+      if names_other_units(content) { fail BadTrace { problem: :wrong_units, line } }
+    } else {
+      samples.push(read_sample(fields, line, has_positions))
+    }
+
+    may_be_heading = false
+  }
+
+  samples
+}
+
+fn is_heading(fields: [Str]) -> Bool { fields.all(field => not starts_like_number(field)) }
+
+fn starts_like_number(field: Str) -> Bool {
+  field.bytes.first() is some('0'..='9' | '+' | '-' | '.')
+}
+
+// Heights in mm that were read as µm would pass any limit, so a heading's units are checked.
+fn names_other_units(heading: Str) -> Bool {
+  // The micro sign has two spellings in Unicode, and from a Latin-1 file it arrives as U+FFFD.
+  plain = heading.lower_ascii().replace("µ", "u").replace("μ", "u").replace("\u{fffd}", "u")
+  spelled = plain.replace("microns", "um").replace("micron", "um")
+  named = spelled
+    .replace(" in mm", " mm")
+    .replace(" in um", " um")
+    .split_in(non_letters)
+    .filter(word => unit_names.any(name => name == word))
+    .join(" ")
+  named is not "" | "um" | "mm um"
+}
+
+fn read_sample(fields: [Str], line: Int, has_positions: Bool) -> Sample {
+  numbers = fields.map(field => field.to_float() else fail BadTrace { problem: :not_numbers, line })
+  (position, height) = match numbers {
+    [x, z] if has_positions => (x, z)
+    [_, _] => fail BadTrace { problem: :extra_step, line }
+    [_] if has_positions => fail BadTrace { problem: :needs_step, line }
+    [z] => (0.0, z)
+    else => fail BadTrace { problem: :not_numbers, line }
+  }
+
+  if position.abs() > max_position_millimeters or height.abs() > max_height_microns {
+    fail BadTrace { problem: :out_of_range, line }
+  }
+
+  Sample {
+    line,
+    position: position * units.per_millimeter,
+    height: nearest(height * units.per_micron),
+  }
+}
+
+// Positions are rounded when they're written, so each may be up to half a step from its place.
+fn even_step(samples: [Sample]) -> Step {
+  require samples.size >= 2
+
+  for i in 1..samples.size {
+    if samples[i].position <= samples[i - 1].position {
+      fail BadTrace { problem: :not_rising, line: samples[i].line }
+    }
+  }
+
+  first = samples[0].position
+  mean_step = (samples[samples.size - 1].position - first) / F64(samples.size - 1)
+  step = Step.of(mean_step) else fail BadTrace { problem: :not_rising }
+
+  // A gap moves every sample from its place, so look for gaps first, to name the right line.
+  for i in 1..samples.size {
+    if not (samples[i].position - samples[i - 1].position).is_near(step, step / 2.0) {
+      fail BadTrace { problem: :uneven, line: samples[i].line }
+    }
+  }
+
+  for i, sample in samples {
+    if not sample.position.is_near(first + F64(i) * step, step / 2.0) {
+      fail BadTrace { problem: :uneven, line: sample.line }
+    }
+  }
+
+  step
+}

@@ -1,0 +1,58 @@
+fn refusal(text: Str, step: Step? = none) -> (Problem, Int?) {
+  _ = parse(text, step) catch e { return (e.problem, e.line) }
+  panic("it was accepted")
+}
+
+test "positions and heights are read, whatever separates them" {
+  gap = each(",", ", ", ";", "\t", "  ")
+  read = parse("\u{feff}# shaft\r\nx{gap}z\r\n\r\n2.000{gap}1.5\r\n2.002{gap}-2.5e-1\r\n", none)
+  expect read.heights == [1500, -250] and read.step.is_near(2000.0, 1.0e-6)
+  expect read.position(1) == 2_002_000
+}
+
+test "heights alone take their step from the caller" {
+  expect parse("1\n2\n", 500.0) == Trace { step: 500.0, heights: [1000, 2000] }
+  expect refusal("1\n2\n") == (:needs_step, 1)
+  expect refusal("1,5\n2,5\n", 500.0) == (:extra_step, 1)
+}
+
+test "a heading may name mm and µm" {
+  heading = each("x_mm,z_um", "X [mm];Z [µm]", "x in mm, z in microns", "mm \u{fffd}m")
+  expect parse("{heading}\n0,1\n1,2", none).heights == [1000, 2000]
+}
+
+test "a heading with other units is refused" {
+  heading = each("x_mm,z_mm", "x (um), z (um)", "x (in), z (in)", "x, z in mm", "mm,nm", "µin")
+  expect refusal("{heading}\n0,1\n1,2") == (:wrong_units, 1)
+}
+
+test "a damaged line is refused and not skipped" {
+  line = each("1,oops", "oops", "1,nan", "1,inf", "1,2,3", "0,001;1,25")
+  expect refusal("0,1\n{line}\n2,3") == (:not_numbers, 2)
+  expect refusal("0.0x,1\n1,2\n2,3") == (:not_numbers, 1)
+  expect refusal("0,1\n1,1e300") == (:out_of_range, 2)
+}
+
+test "a trace needs two samples" { expect refusal(each("", "x,z", "0,1")) == (:too_few, none) }
+
+test "positions have to rise evenly" {
+  expect refusal("0,0\n1,0\n1,0") == (:not_rising, 3)
+  expect refusal("0,0\n1e-9,0") == (:not_rising, none)
+  expect refusal("0,0\n1,0\n2,0\n3,0\n5,0\n6,0") == (:uneven, 5)
+  expect refusal("0,0\n7,0\n14,0\n21,0\n34,0\n47,0\n60,0") == (:uneven, 3)
+}
+
+test "positions that were rounded are still even" {
+  expect parse("0,0\n.0003,0\n.0007,0\n.001,0", none).step.is_near(333.33, 0.01)
+}
+
+test "heights read back exactly" (first: Height, second: Height, rest: List<Height>) {
+  heights = [first, second] + rest
+  text = heights.map(height => "{units.Microns.units(height)}").join("\n")
+  expect parse(text, 1000.0).heights == heights
+}
+
+test "any text after two good lines is read or refused" (text: Text) {
+  read = parse("0,1\n1,2\n{text}", none) catch _ { return }
+  expect read.heights[..2] == [1000, 2000]
+}
