@@ -1,0 +1,83 @@
+// The fast Fourier transform, so that a long trace with a wide filter takes n log n steps.
+import math { tau }
+
+data Complex { re: F64, im: F64 }
+
+fn Complex.times(self, other: Complex) -> Complex {
+  Complex { re: @re * other.re - @im * other.im, im: @re * other.im + @im * other.re }
+}
+
+fn Complex.conjugate(self) -> Complex { Complex { re: @re, im: -@im } }
+
+// Returns the list whose item k is the sum of a[i] * b[k - i].
+pub fn convolve(a: [F64], b: [F64]) -> List<F64> {
+  require a.size >= 1, b.size >= 1
+
+  count = a.size + b.size - 1
+  size = power_of_two_from(count)
+  var product = spectrum(a, size)
+  other = spectrum(b, size)
+
+  // Transforming the conjugate runs the transform backward.
+  for i, edit value in product { value = value.times(other[i]).conjugate() }
+  transform(edit product)
+  product[..count].map(value => value.re / F64(size))
+}
+
+// Returns the magnitude of each frequency from 0 up to half a cycle per sample, in even steps.
+// There are at least as many steps as values, so a peak between two whole frequencies shows.
+pub fn magnitudes(values: [F64]) -> List<F64> {
+  size = power_of_two_from(2 * values.size)
+  spectrum(values, size)[..size / 2 + 1].map(value => value.re.hypot(value.im))
+}
+
+fn power_of_two_from(count: Int) -> Size {
+  var size = 1
+  while size < count { size *= 2 }
+  size
+}
+
+fn spectrum(values: [F64], size: Size) -> List<Complex> {
+  var padded = values.map(re => Complex { re, im: 0.0 })
+  padded.grow_to(size, Complex { re: 0.0, im: 0.0 })
+  transform(edit padded)
+  padded
+}
+
+// The size has to be a power of two.
+fn transform(edit values: [Complex]) {
+  put_in_bit_reversed_order(edit values)
+
+  var half = 1
+  while half < values.size {
+    turns = List.filled_by(half, i => {
+      angle = -tau * F64(i) / F64(2 * half)
+      Complex { re: angle.cos(), im: angle.sin() }
+    })
+
+    for block in 0..values.size / (2 * half) {
+      for i, turn in turns {
+        at = 2 * half * block + i
+        (even, odd) = (values[at], values[at + half].times(turn))
+        values[at] = Complex { re: even.re + odd.re, im: even.im + odd.im }
+        values[at + half] = Complex { re: even.re - odd.re, im: even.im - odd.im }
+      }
+    }
+
+    half *= 2
+  }
+}
+
+fn put_in_bit_reversed_order(edit values: [Complex]) {
+  var mirror = 0
+  for i in 1..values.size {
+    var bit = values.size / 2
+    while (mirror & bit) != 0 {
+      mirror ^= bit
+      bit /= 2
+    }
+
+    mirror |= bit
+    if i < mirror { values.swap(i, mirror) }
+  }
+}
