@@ -1,0 +1,75 @@
+// Measures roughness over the complete sampling lengths, and compares it with the drawing.
+import ./sampling { Layout }
+import ./units { Nanometers }
+
+// With fewer samples than this in a length, the filter has too little to work with.
+pub const min_samples_per_length = 20
+
+// `ra` is the mean distance from the mean line, and `rz` is the mean of each length's range.
+pub data Roughness { ra: Nanometers, rz: Nanometers, is_within_limit: Bool }
+
+pub type Measurement = measured(Roughness) | too_short | too_coarse
+
+// The total distance from the mean line, over the complete lengths that follow the unreliable head.
+spec fn counted_deviation(heights: [Nanometers], layout: Layout) -> Int {
+  heights[layout.head..layout.head + layout.lengths * layout.per_length].sum(z => max(z, -z))
+}
+
+// `heights` is the roughness band, and `limit` is the highest Ra that the drawing allows.
+pub fn measure(heights: [Nanometers], layout: Layout, limit: Nanometers) -> Measurement {
+  require heights.size == layout.total
+
+  spec count = layout.lengths * layout.per_length
+  claim (result is :measured(_)) == (layout.lengths >= 1 and layout.per_length >= 20)
+
+  // Ra is the exact mean, rounded up.
+  claim if result is :measured(found) {
+    (found.ra - 1) * count < counted_deviation(heights, layout) <= found.ra * count
+  }
+
+  // No rounding lets a part through, or fails a good one.
+  claim if result is :measured(found) {
+    found.is_within_limit == (counted_deviation(heights, layout) <= limit * count)
+  }
+
+  if layout.per_length < min_samples_per_length { return :too_coarse }
+  if layout.lengths == 0 { return :too_short }
+
+  measured(heights[layout.head..layout.used_end()], layout.per_length, limit)
+}
+
+fn measured(used: [Nanometers], per_length: Size, limit: Nanometers) -> Measurement {
+  // Rounding up means that the figure on the screen is over the limit just when the part is.
+  ra = used.sum(z => z.abs()).ceil_div(used.size)
+  ranges = used.chunks(per_length).map(length => peak_to_valley(length))
+  :measured(Roughness { ra, rz: ranges.sum().ceil_div(ranges.size), is_within_limit: ra <= limit })
+}
+
+pub fn peak_to_valley(heights: [Nanometers]) -> Nanometers {
+  (low, high) = extremes(heights)
+  high - low
+}
+
+pub fn extremes(heights: [Nanometers]) -> (Nanometers, Nanometers) {
+  require heights.size >= 1
+
+  var low = heights[0], high = heights[0]
+  for height in heights { (low, high) = (min(low, height), max(high, height)) }
+  (low, high)
+}
+
+// Whatever the band holds at the ends or in an incomplete length, the measurement is the same.
+pub proof fn excluded_samples_are_ignored(
+  a: [Nanometers],
+  b: [Nanometers],
+  layout: Layout,
+  limit: Nanometers,
+) {
+  require a.size == layout.total and b.size == layout.total
+
+  spec end = layout.total - layout.tail - layout.leftover
+
+  require a[layout.head..end] == b[layout.head..end]
+
+  claim measure(a, layout, limit) == measure(b, layout, limit)
+}
