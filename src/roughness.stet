@@ -58,6 +58,23 @@ pub fn extremes(heights: [Nanometers]) -> (Nanometers, Nanometers) {
   (low, high)
 }
 
+// Returns the lowest and highest points of a typical half of a sampling length. A few scratches or
+// burrs don't move them.
+pub fn usual_extremes(heights: [Nanometers], per_length: Size) -> (Nanometers, Nanometers) {
+  require heights.size >= per_length >= 2
+
+  half = per_length / 2
+  halves = heights[..heights.size / half * half].chunks(half).map(part => extremes(part))
+  (-median(halves.map(((low, _)) => -low)), median(halves.map(((_, high)) => high)))
+}
+
+// Of two values in the middle, this is the lower.
+pub fn median(values: [Int]) -> Int {
+  require values.size >= 1
+
+  values.sorted()[(values.size - 1) / 2]
+}
+
 // Whatever the band holds at the ends or in an incomplete length, the measurement is the same.
 pub proof fn excluded_samples_are_ignored(
   a: [Nanometers],

@@ -1,0 +1,54 @@
+import ./bands as separation
+import ./stylus { Height }
+import ./surfaces { added, groove, ground, scallop, surface, wave }
+
+fn places(heights: [Height]) -> List<Size> {
+  find(separation.separate(heights, 800), Layout.new(heights.size, 800)).map(found => found.sample)
+}
+
+fn turned(x: F64) -> F64 {
+  scallop(x, 200.0, 6000.0) + wave(x, 2500.0, 3000.0) + 5.0 * x
+}
+
+test "each scratch on a turned surface is found at its deepest point" {
+  heights = surface(5600, x => {
+    turned(x)
+      + groove(x, 900.0, 15.0, 9000.0)
+      + groove(x, 2220.0, 8.0, 20_000.0)
+      + groove(x, 4100.0, 30.0, 6000.0)
+  })
+
+  expect places(heights) == [900, 2220, 4100]
+}
+
+test "a ragged scratch on a ground surface counts once" {
+  scratch = surface(5600, x => groove(x, 3000.0, 40.0, 4000.0))
+  found = places(added(ground(5600, each(0..20), 3.0, 200.0), scratch))
+  expect found.size == 1 and (found[0] - 3000).abs() <= 10
+}
+
+test "regular valleys aren't scratches, however deep or narrow" {
+  period = each(50.0, 200.0, 400.0, 600.0)
+  expect places(surface(5600, x => scallop(x, period, 30_000.0))) == []
+  expect places(surface(5600, x => groove(x.floor_mod(period), 20.0, 10.0, 9000.0))) == []
+}
+
+test "a ground or flat surface has none" {
+  expect places(ground(5600, each(0..20), 5.0, 400.0)) == []
+  expect places(surface(5600, x => groove(x, 3000.0, 1.0, 50.0))) == []
+}
+
+test "a burr or a shoulder isn't a scratch" {
+  expect places(surface(5600, x => groove(x, 3000.0, 30.0, -50_000.0))) == []
+  expect places(surface(5600, x => if x < 3000.0 { 0.0 } else { 20_000.0 })) == []
+}
+
+test "the leftover samples are searched, and the unreliable ends aren't" {
+  expect places(surface(5500, x => turned(x) + groove(x, 4900.0, 15.0, 9000.0))) == [4900]
+  end = each(100.0, 5300.0)
+  expect places(surface(5500, x => turned(x) + groove(x, end, 15.0, 9000.0))) == []
+}
+
+test "a scratch is found in a single sampling length" {
+  expect places(surface(1600, x => turned(x) + groove(x, 700.0, 15.0, 9000.0))) == [700]
+}
