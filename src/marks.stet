@@ -1,0 +1,132 @@
+// Finds the dominant spacing of the marks, and decides whether the tool's advance explains it.
+import math { tau }
+import ./fourier
+import ./roughness { usual_extremes }
+import ./sampling { Layout }
+import ./units { Nanometers, nearest }
+
+// A pattern has to repeat this often in the measured lengths, with this many samples in each
+// repeat.
+const min_repeats = 5.0
+pub const min_samples_per_mark = 4
+
+// Rounding heights to nanometers leaves patterns of its own, which are fainter than this.
+const min_amplitude = 2.0
+
+// Narrow grooves have harmonics that are about as strong as the grooves' own frequency.
+const fundamental_share = 0.8
+
+// The pattern is compared with itself up to this many marks along.
+const compared_marks = 3
+
+// `period` is in samples. `crests` has the highest sample of each mark, from left to right.
+pub data Marks { period: F64, crests: List<Size> }
+
+// `heights` is the roughness band. Returns none if nothing repeats, as on a ground surface.
+pub fn find(heights: [Nanometers], layout: Layout) -> Marks? {
+  require layout.lengths >= 1
+
+  values = without_outliers(heights[layout.head..layout.used_end()], layout.per_length)
+  longest = min(F64(values.size) / min_repeats, F64(layout.per_length))
+  period = try dominant_period(values, longest)
+  if regularity(values, period) < needed_regularity(F64(values.size) / period) { return none }
+
+  Marks { period, crests: crests(heights, layout.head, layout.reliable_end(), period) }
+}
+
+// One deep scratch can hold more energy than all of the marks, so this cuts it off.
+fn without_outliers(heights: [Nanometers], per_length: Size) -> List<F64> {
+  (low, high) = usual_extremes(heights, per_length)
+  clipped = heights.map(height => F64(min(max(height, low), high)))
+  mean = math.sum(clipped) / F64(clipped.size)
+  clipped.map(value => value - mean)
+}
+
+data Wave { period: F64, amplitude: F64 }
+
+fn dominant_period(values: [F64], longest: F64) -> F64? {
+  waves = spectral_peaks(values).filter(wave => wave.period <= longest)
+  strongest = try waves.max_by(wave => wave.amplitude)
+  fundamental = try waves.first_where(wave => {
+    wave.amplitude >= fundamental_share * strongest.amplitude and is_harmonic(strongest, wave)
+  })
+
+  if nearest(fundamental.period) >= min_samples_per_mark { fundamental.period } else { none }
+}
+
+fn is_harmonic(wave: Wave, fundamental: Wave) -> Bool {
+  ratio = fundamental.period / wave.period
+  ratio.is_near(ratio.round(), 0.05)
+}
+
+// Returns the waves that stand above their neighbors in the spectrum, the longest first.
+fn spectral_peaks(values: [F64]) -> List<Wave> {
+  count = F64(values.size)
+
+  // A Hann window keeps a strong wave from leaking over the others.
+  levels = fourier.magnitudes(List.filled_by(values.size, i => {
+    values[i] * (1.0 - (tau * (F64(i) + 0.5) / count).cos()) * 2.0 / count
+  }))
+
+  var waves = List<Wave>()
+  for i in 1..levels.size - 1 {
+    (before, level, after) = (levels[i - 1], levels[i], levels[i + 1])
+    if level < min_amplitude or level <= before or level < after { continue }
+
+    // The true peak is at the top of the parabola through these three.
+    offset = (after - before) / (2.0 * (2.0 * level - before - after))
+    waves.push(Wave {
+      period: F64(2 * (levels.size - 1)) / (F64(i) + offset),
+      amplitude: level + (after - before) * offset / 4.0,
+    })
+  }
+
+  waves
+}
+
+// Returns about 1 if the values repeat at this period, and about 0 if they're random. A smooth
+// surface is like itself at any short distance, so only likeness beyond that counts.
+fn regularity(values: [F64], period: F64) -> F64 {
+  products = fourier.convolve(values, values.reversed())[values.size - 1..]
+  likeness = List.filled_by(values.size, lag => products[lag] / F64(values.size - lag))
+  at_marks = List.filled_by(compared_marks, i => likeness[nearest(F64(i + 1) * period)])
+  nearby = likeness[nearest(period / 2.0)..nearest((F64(compared_marks) + 0.5) * period)]
+  baseline = math.sum(nearby) / F64(nearby.size)
+  if likeness[0] <= baseline { return 0.0 }
+
+  (math.sum(at_marks) / F64(compared_marks) - baseline) / (likeness[0] - baseline)
+}
+
+// A random surface can look regular for a few repeats, so fewer repeats need to be more alike.
+fn needed_regularity(repeats: F64) -> F64 { max(1.6 / repeats.sqrt(), 0.35) }
+
+// Each crest is looked for about a period after the last one, so this follows marks that drift.
+fn crests(heights: [Nanometers], first: Size, end: Size, period: F64) -> List<Size> {
+  width = nearest(period)
+  var found = List<Size>(), start = first
+  while start + width <= end {
+    highest =
+      heights[start..start + width].find_max_by(height => height) else panic("a mark has samples")
+    found.push(start + highest)
+    start += highest + width / 2
+  }
+
+  found
+}
+
+// `tolerance` is in thousandths of the feed.
+pub fn matches_feed(spacing: Nanometers, feed: Nanometers, tolerance: Int) -> Bool {
+  require feed > 0
+
+  claim result == (feed * (1000 - tolerance) <= 1000 * spacing <= feed * (1000 + tolerance))
+
+  mismatch(spacing, feed) <= tolerance
+}
+
+// Returns how far the spacing is from the feed, in thousandths of the feed. It's rounded up, so the
+// figure on the screen is over the tolerance just when the spacing is.
+pub fn mismatch(spacing: Nanometers, feed: Nanometers) -> Int {
+  require feed > 0
+
+  (1000 * (spacing - feed).abs()).ceil_div(feed)
+}

@@ -1,0 +1,53 @@
+import ./bands
+import ./stylus { Height }
+import ./surfaces { added, groove, ground, scallop, surface, wave }
+
+fn marks_in(heights: [Height]) -> Marks? {
+  find(bands.separate(heights, 800).roughness, Layout.new(heights.size, 800))
+}
+
+fn has_period(heights: [Height], period: F64) -> Bool {
+  marks_in(heights) is some(marks) and marks.period.is_near(period, period / 200.0)
+}
+
+test "turned marks are measured to half a percent, through noise, waviness and tilt" {
+  period = each(4.3, 12.7, 50.0, 88.9, 127.0, 200.0, 317.0, 400.0, 610.0)
+  turned = surface(4800, x => scallop(x, period, 6000.0) + wave(x, 2500.0, 5000.0) + 9.0 * x)
+  expect has_period(added(turned, ground(4800, each(0..3), 2.0, 500.0)), period)
+}
+
+test "narrow grooves are spaced as they are, and not as one of their harmonics" {
+  period = each(97.0, 200.0, 333.0, 400.0)
+  expect has_period(surface(4800, x => groove(x.floor_mod(period), 20.0, 6.0, 5000.0)), period)
+}
+
+test "the stronger of two patterns is the dominant one" {
+  (feed, chatter) = each((2000.0, 1200.0), (1200.0, 2000.0))
+  heights = surface(4800, x => wave(x, 200.0, feed) + wave(x, 310.0, chatter))
+  expect has_period(heights, if feed > chatter { 200.0 } else { 310.0 })
+}
+
+test "a deep scratch doesn't hide the marks" {
+  heights = surface(4800, x => scallop(x, 100.0, 2000.0) + groove(x, 2250.0, 15.0, 30_000.0))
+  expect has_period(heights, 100.0)
+}
+
+test "a ground surface has no marks" {
+  expect marks_in(ground(each(1600, 4800), each(0..50), each(2.0, 20.0, 200.0), 800.0)) is none
+}
+
+test "tilt, waviness and one scratch aren't marks" {
+  expect marks_in(surface(4800, x => 0.013 * x)) is none
+  expect marks_in(surface(4800, x => wave(x, 2000.0, 20_000.0))) is none
+  expect marks_in(surface(4800, x => groove(x, 2000.0, 20.0, 9000.0))) is none
+}
+
+test "each mark has its crest" {
+  marks = marks_in(surface(4800, x => scallop(x - 50.0, 200.0, 6000.0))) else panic("no marks")
+  expect marks.crests == List.filled_by(20, i => 450 + 200 * i)
+}
+
+test "the tolerance includes its edges and nothing more" {
+  expect matches_feed(each(190_000, 200_000, 210_000), 200_000, 50)
+  expect not matches_feed(each(189_999, 210_001, 100_000, 400_000), 200_000, 50)
+}
