@@ -1,0 +1,83 @@
+// Everything that's measured from a trace. Nothing here knows how the trace is shown.
+import ./bands { Bands }
+import ./marks
+import ./roughness { Measurement }
+import ./sampling { Cutoff, Layout }
+import ./scratches { Scratch }
+import ./stylus { Trace }
+import ./units { Microns, Millimeters, Nanometers, nearest }
+
+pub type Feed = Millimeters where 0 < it <= 1000, "must be above 0, and at most 1000 mm"
+pub type Limit = Microns where 0 < it, "must be above 0"
+pub type Percent = Decimal(1)
+pub type Tolerance = Percent where 0 <= it < 100, "must be at least 0, and under 100"
+
+// What the machinist knows: the tool's advance per turn, and the highest Ra on the drawing.
+pub data Job { feed: Feed, limit: Limit, tolerance: Tolerance }
+
+pub data Pattern { spacing: Nanometers, is_from_feed: Bool, crests: List<Size> }
+
+pub type Inspection {
+  pub readonly trace: Trace,
+  pub readonly job: Job,
+  pub readonly cutoff: Cutoff,
+  pub readonly layout: Layout,
+  pub readonly bands: Bands,
+  pub readonly measurement: Measurement,
+  // These two are only looked for in a trace that could be measured.
+  pub readonly pattern: Pattern?,
+  pub readonly scratches: List<Scratch>,
+}
+  claim @layout.total == @trace.heights.size
+  // The verdict is about this trace's roughness band and this drawing's limit.
+  claim @measurement == roughness.measure(@bands.roughness, @layout, @job.limit.units)
+  // Marks are put down to the feed just when their spacing is within tolerance of it.
+  claim if @pattern is some(found) {
+    found.is_from_feed
+      == (1000 * max(found.spacing - @job.feed.units, @job.feed.units - found.spacing)
+        <= @job.feed.units * @job.tolerance.units)
+  }
+
+pub fn Inspection.new(take trace: Trace, job: Job, cutoff: Cutoff) -> Inspection {
+  claim identical(result.trace, old trace) and result.job == job and result.cutoff == cutoff
+
+  layout = Layout.new(trace.heights.size, cutoff.samples(trace.step))
+  separated = bands.separate(trace.heights, layout.per_length)
+  measurement = roughness.measure(separated.roughness, layout, job.limit.units)
+  is_measured = measurement is :measured(_)
+  pattern = if is_measured { find_pattern(separated, layout, trace.step, job) } else { none }
+  found = if is_measured { scratches.find(separated, layout) } else { [] }
+  Inspection {
+    trace,
+    job,
+    cutoff,
+    layout,
+    bands: separated,
+    measurement,
+    pattern,
+    scratches: found,
+  }
+}
+
+fn find_pattern(separated: Bands, layout: Layout, step: F64, job: Job) -> Pattern? {
+  found = try marks.find(separated.roughness, layout)
+  spacing = nearest(found.period * step)
+  is_from_feed = marks.matches_feed(spacing, job.feed.units, job.tolerance.units)
+  Pattern { spacing, is_from_feed, crests: found.crests }
+}
+
+// A reason to trust the figures less.
+pub type Caution = short_cutoff | coarse_for_feed | few_lengths
+
+pub const standard_lengths = 5
+
+// The most serious comes first.
+pub fn Inspection.cautions(self) -> List<Caution> {
+  if @measurement is not :measured(_) { return [] }
+
+  Caution.all.filter(caution => match caution {
+    :short_cutoff => @job.feed.units > @cutoff.max_feed
+    :coarse_for_feed => @job.feed.units < @trace.distance(marks.min_samples_per_mark)
+    :few_lengths => @layout.lengths < standard_lengths
+  })
+}

@@ -1,0 +1,55 @@
+import ./demo
+import ./stylus { Height }
+import ./surfaces { trace_of, wave }
+
+fn job(feed: Feed, limit: Limit = 1.6) -> Job { Job { feed, limit, tolerance: 5 } }
+
+test "the returned shaft is too rough, because of its feed, and has two scratches" {
+  shaft = Inspection.new(demo.shaft(), job(0.2), :usual)
+
+  // Parabolic scallops have an Ra of 0.2566 times their height, which is 8.2 µm here.
+  expect shaft.measurement is :measured(found)
+    and not found.is_within_limit
+    and (found.ra - 2104).abs() < 80
+  expect shaft.pattern is some(pattern)
+    and pattern.is_from_feed
+    and (pattern.spacing - 200_000).abs() < 200
+  expect shaft.scratches.map(scratch => scratch.sample) == [1730, 4145]
+  expect shaft.cautions() == []
+}
+
+test "the feed doesn't sway the spacing, and another feed isn't blamed" {
+  shaft = Inspection.new(demo.shaft(), job(each(0.1, 0.19, 0.212, 0.4)), :usual)
+  expect shaft.pattern is some(pattern)
+    and not pattern.is_from_feed
+    and (pattern.spacing - 200_000).abs() < 200
+}
+
+test "spacing is in real lengths, whatever the step" {
+  trace = Trace { ..trace_of(20_000, x => wave(x, 500.0, 900.0)), step: 254.0 }
+  expect Inspection.new(trace, job(0.127), :usual).pattern is some(pattern)
+    and (pattern.spacing - 127_000).abs() < 100
+}
+
+test "weak measurements come with a caution" {
+  expect Inspection.new(demo.shaft(), job(0.2), :fine).cautions() == [:short_cutoff]
+  expect Inspection.new(demo.shaft(), job(0.2), :coarse).cautions() == [:few_lengths]
+  expect Inspection.new(demo.shaft(), job(0.003), :usual).cautions() == [:coarse_for_feed]
+}
+
+test "any trace can be inspected" (heights: List<Height>, step: stylus.Step, given: Job) {
+  cutoff = each(Cutoff.all)
+  found = Inspection.new(Trace { step, heights: heights + [0, 0] }, given, cutoff)
+  expect found.measurement is :measured(_) or (found.pattern is none and found.scratches == [])
+}
+
+test "findings lie between the unreliable ends" (motif: List<Height>, lone: Height, extra: u8) {
+  cycle = motif + [0]
+  var heights = List.filled_by(40 + Int(extra), i => cycle[i % cycle.size])
+  heights[25] = lone
+  found = Inspection.new(Trace { step: 40_000.0, heights }, job(0.2), :usual)
+  expect found.measurement is :measured(_)
+  for sample in found.scratches.map(scratch => scratch.sample) + (found.pattern?.crests else []) {
+    expect 10 <= sample < heights.size - 10
+  }
+}
