@@ -1,0 +1,110 @@
+// Puts the findings into words.
+import extra/tui { Run, Style }
+import ./inspection { Caution, Inspection, Percent }
+import ./marks
+import ./roughness
+import ./units { microns, millimeters }
+
+const good = Style { color: :green, bold: true }
+const bad = Style { color: :red, bold: true }
+const warning = Style { color: :yellow, bold: true }
+
+pub type Line = List<Run>
+
+pub fn settings(found: Inspection) -> Text {
+  feed = found.job.feed.text().without_trailing_zeros()
+  limit = found.job.limit.text().without_trailing_zeros()
+  "feed {feed} mm/turn · limit Ra {limit} µm · cutoff {found.cutoff.label}"
+}
+
+// The most important line comes first, since a small screen loses the last ones.
+pub fn findings(found: Inspection) -> List<Line> {
+  var lines: List<Line> = [verdict(found)]
+  for caution in found.cautions() {
+    lines.push(line("Caution", caution_text(found, caution), Style { color: :yellow }))
+  }
+
+  lines.push(line("Samples", sample_counts(found)))
+  if found.measurement is :measured(_) {
+    lines.push(marks_line(found))
+    lines.push(line("Scratch", scratch_summary(found)))
+  }
+
+  lines
+}
+
+fn line(title: Str, text: Str, style: Style = Style {}, rest: Str = "") -> Line {
+  [
+    Run { text: title.pad_end(9), style: Style { dim: true } },
+    Run { text, style },
+    Run { text: rest },
+  ]
+}
+
+fn verdict(found: Inspection) -> Line {
+  match found.measurement {
+    :measured(finish) => {
+      (word, style, sign) = if finish.is_within_limit {
+        ("WITHIN LIMIT", good, "≤")
+      } else {
+        ("TOO ROUGH", bad, ">")
+      }
+
+      limit = microns(found.job.limit.units)
+      line(
+        "Finish",
+        word,
+        style,
+        "  Ra {microns(finish.ra)} {sign} {limit}   Rz {microns(finish.rz)}",
+      )
+    }
+    :too_short =>
+      line("Finish", "NOT MEASURED", warning, "  no complete sampling length between the ends")
+    :too_coarse => {
+      needed = roughness.min_samples_per_length
+      line("Finish", "NOT MEASURED", warning, "  a sampling length has fewer than {needed} samples")
+    }
+  }
+}
+
+fn caution_text(found: Inspection, caution: Caution) -> Text {
+  match caution {
+    :short_cutoff => "The cutoff is too short for this feed, so Ra may read low."
+    :coarse_for_feed => "The samples are too far apart to show marks at this feed."
+    :few_lengths => {
+      lengths = found.layout.lengths
+      "Ra rests on only {lengths} of the usual {inspection.standard_lengths} sampling lengths."
+    }
+  }
+}
+
+fn sample_counts(found: Inspection) -> Text {
+  layout = found.layout
+  used = if found.measurement is :too_coarse { "not used" } else { "used" }
+  "{layout.lengths} × {layout.per_length} {used} of {layout.total}; "
+    + "excluded {layout.head} start, {layout.tail} end, {layout.leftover} incomplete"
+}
+
+fn marks_line(found: Inspection) -> Line {
+  pattern = found.pattern else return line("Marks", "no regular spacing")
+  off = Percent.units(marks.mismatch(pattern.spacing, found.job.feed.units))
+  allowed = found.job.tolerance.text().without_trailing_zeros()
+  (word, style) = if pattern.is_from_feed {
+    ("FROM THE FEED", Style { color: :cyan, bold: true })
+  } else {
+    ("NOT THE FEED", warning)
+  }
+
+  line(
+    "Marks",
+    word,
+    style,
+    "  every {millimeters(pattern.spacing)}, {off}% off the feed ({allowed}% allowed)",
+  )
+}
+
+fn scratch_summary(found: Inspection) -> Text {
+  deepest = found.scratches.max_by(scratch => scratch.depth) else return "none between the ends"
+  place = millimeters(found.trace.position(deepest.sample))
+  "{found.scratches.size} found; the deepest is {microns(deepest.depth)}, at {place}"
+}

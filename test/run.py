@@ -1,0 +1,53 @@
+#!/usr/bin/env python3
+"""Writes a trace file, and types into the built program, PROGRAM, on a terminal of its own."""
+import fcntl
+import math
+import os
+import pty
+import select
+import struct
+import subprocess
+import termios
+import time
+
+
+def write_trace(name, samples, step_microns):
+    """A 2 µm wave every 0.1 mm, whose Ra is 1.273 µm, on a slope, with a scratch at 2.075 mm."""
+    with open(name, "w") as file:
+        file.write("x (mm),z (um)\n")
+        for i in range(samples):
+            x = i * step_microns
+            scratch = 9 * max(1 - abs(x - 2075) / 5, 0)
+            file.write(f"{x / 1000:.5f},{2 * math.sin(math.tau * x / 100) + x / 500 - scratch:.3f}\n")
+
+
+def play(arguments, steps):
+    """Types each step's keys, waits for each of its texts to be drawn, and then quits."""
+    terminal, inner = pty.openpty()
+    fcntl.ioctl(inner, termios.TIOCSWINSZ, struct.pack("HHHH", 24, 80, 0, 0))
+    child = subprocess.Popen([os.environ["PROGRAM"], *arguments], stdin=inner, stdout=inner,
+                             env={**os.environ, "TERM": "xterm-256color"})
+    try:
+        for keys, texts in steps:
+            os.write(terminal, keys.encode())
+            output, deadline = b"", time.monotonic() + 50
+            while not all(text.encode() in output for text in texts):
+                assert child.poll() is None and time.monotonic() < deadline, (texts, output)
+                if select.select([terminal], [], [], 0.1)[0]:
+                    output += os.read(terminal, 65536)
+
+        os.write(terminal, b"q")
+        deadline = time.monotonic() + 10
+        while child.poll() is None and time.monotonic() < deadline:
+            if select.select([terminal], [], [], 0.1)[0]:
+                os.read(terminal, 65536)
+        assert child.poll() == 0, "it didn't end cleanly"
+    finally:
+        child.kill()
+
+
+write_trace("shaft.csv", 4800, 1)
+play(["shaft.csv", "--feed", "0.1", "--limit", "0.8"], [
+    ("", ["TOO ROUGH", "Ra 1.28", "5 × 800 used of 4800", "FROM THE FEED", "at 2.0750 mm"]),
+    ("c", ["cutoff 2.5 mm", "NOT MEASURED"]),
+])
