@@ -1,14 +1,88 @@
 // What the screen shows, and what each key does.
 import extra/term_ui as ui
-import ./app { App }
-import ./report
+import extra/tui { Frame, Key, Run, Style }
+import ./app { Action, App }
+import ./chart
+import ./report { Line }
+
+const bindings: List<(Key, Action)> = [
+  (:char('['), :look(:pan(:back))),
+  (:char(']'), :look(:pan(:forward))),
+  (:page_up, :look(:pan(:back))),
+  (:page_down, :look(:pan(:forward))),
+  (:char('+'), :look(:widen(:forward))),
+  (:char('='), :look(:widen(:forward))),
+  (:char('-'), :look(:widen(:back))),
+  (:up, :look(:heighten(:forward))),
+  (:down, :look(:heighten(:back))),
+  (:char('b'), :look(:next_band)),
+  (:char('f'), :look(:fit)),
+  (:char('c'), :next_cutoff),
+]
+
+const key_help: List<(Text, Text)> = [
+  ("+ -", "magnify H"),
+  ("↑ ↓", "magnify V"),
+  ("b", "band"),
+  ("[ ]", "pan"),
+  ("f", "fit"),
+  ("c", "cutoff"),
+  ("q", "quit"),
+]
 
 // This runs again after every key, so the state changes only inside a handler.
 pub fn show(edit app: App) {
-  if ui.is_pressed(:char('c'), help: "cutoff") { app.apply(:next_cutoff) }
-  if ui.is_pressed(:char('q'), help: "quit") { ui.quit() }
+  if ui.is_pressed(:char('q')) { ui.quit() }
 
-  ui.label("{app.name} · {report.settings(app.inspection)}")
-  for line in report.findings(app.inspection) { ui.styled_text(line) }
-  ui.key_help()
+  ui.with_size((columns, rows) => {
+    for (key, action) in bindings {
+      if ui.is_pressed(key) {
+        app.apply(action, chart.room(columns, plan(app, columns, rows).chart_rows))
+      }
+    }
+
+    ui.canvas((edit frame) => draw(edit frame, app))
+  })
+}
+
+// The screen is a heading, the chart, and lines of text.
+data Plan { chart_top: Size, chart_rows: Size, footer: List<Line> }
+
+// On a small screen, the chart keeps its rows and the end of the footer is lost.
+fn plan(app: App, columns: Size, rows: Size) -> Plan {
+  footer =
+    (report.findings(app.inspection) + [help_line()]).flat_map(line => tui.wrap(line, columns))
+  Plan {
+    chart_top: if rows > chart.min_rows + footer.size { 1 } else { 0 },
+    chart_rows: max(rows - 1 - footer.size, min(rows, chart.min_rows)),
+    footer,
+  }
+}
+
+// Spaces that don't break keep a key beside what it does.
+fn help_line() -> Line {
+  key_help.flat_map(((keys, meaning)) => [
+    Run { text: keys.replace(" ", "\u{a0}"), style: Style { bold: true } },
+    Run { text: " {meaning}".replace(" ", "\u{a0}") + "  ", style: Style { dim: true } },
+  ])
+}
+
+fn draw(edit frame: Frame, app: App) {
+  parts = plan(app, frame.columns, frame.rows)
+  if parts.chart_top > 0 { draw_heading(edit frame, app) }
+
+  var picture = Frame.new((frame.columns, parts.chart_rows))
+  chart.draw(edit picture, app)
+  frame.put_frame(0, parts.chart_top, picture)
+  for i, line in parts.footer {
+    frame.put_row(0, parts.chart_top + parts.chart_rows + i, line)
+  }
+}
+
+fn draw_heading(edit frame: Frame, app: App) {
+  settings = tui.truncate(report.settings(app.inspection), frame.columns)
+  start = frame.columns - tui.display_width(settings)
+  frame.put(0, 0, " ".repeat(frame.columns), Style { reverse: true })
+  frame.put(0, 0, tui.truncate(app.name, max(start - 2, 0)), Style { reverse: true, bold: true })
+  frame.put(start, 0, settings, Style { reverse: true })
 }

@@ -8,6 +8,8 @@ fn app_for(trace: Trace, feed: Feed = 0.2, limit: Limit = 1.6) -> App {
   App.new("shaft.csv", Inspection.new(trace, Job { feed, limit, tolerance: 5 }, :usual))
 }
 
+const up = "\x1b[A"
+
 // Returns the text on the screen after these keys are typed.
 fn screen(take app: App, keys: Str = "", size: (Int, Int) = (80, 24)) -> Text {
   var session = ui.Session.new(size)
@@ -45,4 +47,45 @@ test "c measures again with the next cutoff" {
   shown = screen(app_for(demo.shaft()), "c")
   expect shown.contains("cutoff 2.5 mm") and shown.contains("only 1 of the usual 5")
   expect shown.contains("1 × 2500 used of 5900; excluded 1250 start, 1250 end, 900 incomplete")
+}
+
+// Returns the horizontal and vertical magnification in each band's title.
+fn magnifications(shown: Str) -> List<(Text, Text)> {
+  shown.lines().filter_map(line => {
+    (_, horizontal) = line.cut_text("H ×")
+    (_, vertical) = line.cut_text("V ×")
+    ("{(try horizontal).cut(' ').0}", "{(try vertical).cut(' ').0}")
+  })
+}
+
+test "the three bands are drawn, with their sampling lengths and positions" {
+  shown = screen(app_for(demo.shaft()))
+  expect ["Shape tilt 5.", "Waviness Wt 4.", "▶ Roughness Rt 1"].all(title => shown.contains(title))
+  expect shown.contains(
+    "░░░░░├─────────┼─────────┼─────────┼─────────┼─────────┼─────────┤···░░░░░\n"
+  )
+  expect shown.contains("╵0 mm       ╵1           ╵2")
+}
+
+test "keys change the magnifications, and f puts them back" {
+  app = app_for(demo.shaft())
+  expect magnifications(screen(app)) == [("25", "160"), ("25", "1600"), ("25", "1600")]
+  expect magnifications(screen(app, "++{up}b{up}{up}"))
+    == [("62.5", "400"), ("62.5", "1600"), ("62.5", "2500")]
+  expect screen(app, "++]{up}f") == screen(app)
+}
+
+test "panning moves the positions" {
+  app = app_for(demo.shaft())
+  expect screen(app, "+++[[[[[[[[").contains("╵0 mm")
+    and not screen(app, "+++[[[[[[[[").contains("╵5.")
+  expect screen(app, "+++]]]]]]]]").contains("╵5.")
+}
+
+test "both magnifications are on any screen that has 21 columns and a row" {
+  size = (each(21, 30, 50, 80, 200), each(1, 2, 5, 9, 14, 24, 60))
+  keys = each("", "+".repeat(30) + up.repeat(30))
+  shown = magnifications(screen(app_for(trace_of(2000, x => x)), keys, size))
+  expect shown.size >= 1
+  expect keys == "" or shown[shown.size - 1] == ("16000", "1000000")
 }

@@ -1,0 +1,107 @@
+// Draws the three bands, each under a title that has its two magnifications.
+import extra/tui { Color, Frame, Style }
+import ./app { App }
+import ./bands { Band }
+import ./curve { Axes }
+import ./inspection { Inspection }
+import ./magnification { Magnification, dots_per_column, dots_per_row }
+import ./roughness { peak_to_valley }
+import ./rulers
+import ./units { microns, nearest }
+import ./viewport { Room, Window, middle_height }
+
+// A title, two rows of one band, and the rulers.
+pub const min_rows = 3 + rulers.rows
+
+// With fewer rows than this, only the selected band is drawn.
+const rows_for_all_bands = 9 + rulers.rows
+
+const faint = Style { dim: true }
+
+table color(band: Band) -> Color {
+  :shape     => :blue
+  :waviness  => :green
+  :roughness => :cyan
+}
+
+// Roughness gets about half of the rows.
+pub fn room(columns: Size, rows: Size) -> Room {
+  if rows < rows_for_all_bands {
+    return Room { columns: max(columns, 1), rows: [max(rows - 1 - rulers.rows, 1); 3] }
+  }
+
+  free = rows - Band.all.size - rulers.rows
+  (shape, waviness) = (max(free / 5, 2), max(free * 3 / 10, 2))
+  Room { columns: max(columns, 1), rows: [shape, waviness, free - shape - waviness] }
+}
+
+pub fn draw(edit frame: Frame, app: App) {
+  space = room(frame.columns, frame.rows)
+  var row = 0
+  for band in Band.all {
+    if frame.rows < rows_for_all_bands and band != app.band { continue }
+
+    vertical = app.viewport.vertical_for(app.inspection, band, space)
+    draw_title(edit frame, row, app, band, app.window(space).magnification, vertical)
+    plot = band_plot(app, band, vertical, space)
+    frame.put_frame(0, row + 1, plot)
+    row += 1 + plot.rows
+  }
+
+  rulers.draw(edit frame, row, app, app.window(space))
+}
+
+// When the title doesn't fit, the magnifications are the last part to go.
+fn draw_title(
+  edit frame: Frame,
+  row: Int,
+  app: App,
+  band: Band,
+  horizontal: Magnification,
+  vertical: Magnification,
+) {
+  brief = "H {horizontal.label()} V {vertical.label()}"
+  full = " H {horizontal.label()} ({horizontal.scale(dots_per_column)}/col)"
+    + "  V {vertical.label()} ({vertical.scale(dots_per_row)}/row)"
+  name = if band == app.band { "▶ {band.title} " } else { "  {band.title} " }
+  noted = "{name}{note(app.inspection, band)}"
+  (left, right) = [(noted, full), (name, full), (name, " {brief}")].first_where(
+    ((start, end)) => tui.display_width(start + end) <= frame.columns
+  ) else ("", brief)
+
+  frame.put(0, row, "─".repeat(frame.columns), faint)
+  frame.put(0, row, left, Style { color: color(band), bold: band == app.band })
+  frame.put(max(frame.columns - tui.display_width(right), 0), row, right, Style {
+    bold: band == app.band,
+  })
+}
+
+fn note(found: Inspection, band: Band) -> Text {
+  heights = found.bands.heights(band)
+  if band is :shape {
+    last = heights.size - 1
+    tilt = F64(heights[last] - heights[0]) / F64(found.trace.distance(last)) * 1000.0
+    return "tilt {tilt.to_fixed(2)} µm/mm "
+  }
+
+  if found.measurement is not :measured(_) { return "" }
+  range = microns(peak_to_valley(heights[found.layout.head..found.layout.used_end()]))
+  if band is :waviness { "Wt {range} " } else { "Rt {range} " }
+}
+
+fn band_plot(app: App, band: Band, vertical: Magnification, space: Room) -> Frame {
+  var plot = Frame.new((space.columns, space.rows[Int(band)]))
+  heights = app.inspection.bands.heights(band)
+  window = app.window(space)
+  span = F64(plot.rows * dots_per_row - 1) * vertical.nanometers_per_dot()
+  kept = heights[min(window.middle(), heights.size - 1)]
+  axes = Axes { window, vertical, middle: middle_height(heights, span, kept) }
+  curve.draw(edit plot, heights, axes, column => column_style(app.inspection, band, window, column))
+  plot
+}
+
+// What's excluded from the measurement is drawn faintly. The shape is fitted to every sample.
+fn column_style(found: Inspection, band: Band, window: Window, column: Int) -> Style {
+  sample = nearest(window.sample_at(column * dots_per_column + 1))
+  if band is :shape or found.layout.is_used(sample) { Style { color: color(band) } } else { faint }
+}
