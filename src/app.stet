@@ -1,14 +1,17 @@
 // The state of the viewer, and what the user can do to it.
 import ./bands { Band }
+import ./cursors { Cursors, next_stop }
 import ./inspection { Inspection }
+import ./magnification { dots_per_column }
 import ./viewport { Room, Viewport, Window }
 
 pub type App {
   pub readonly name: Text,
   // This is frozen so that the event loop's copies of the state share it.
   pub readonly inspection: Frozen<Inspection>,
+  pub readonly cursors: Cursors,
   pub readonly viewport: Viewport = Viewport.new(),
-  // The band that's magnified vertically.
+  // The band that's magnified vertically, and that the cursors read their heights from.
   pub readonly band: Band = :roughness,
 }
 
@@ -20,10 +23,19 @@ pub table Direction | sign: Int {
 // The ways to change how the trace is shown.
 pub type Look = pan(Direction) | widen(Direction) | heighten(Direction) | next_band | fit
 
-pub type Action = look(Look) | next_cutoff
+// The ways to move the active cursor.
+pub type Move = column(Direction) | mark(Direction) | scratch(Direction) | end(Direction)
+
+pub type Action = look(Look) | move(Move) | switch_cursor | next_cutoff
 
 pub fn App.new(take name: Text, take found: Inspection) -> App {
-  App { name, inspection: Frozen.of(found) }
+  App { name, cursors: first_cursors(found), inspection: Frozen.of(found) }
+}
+
+// The cursors start on two neighboring marks, or else at the two ends of the trace.
+fn first_cursors(found: Inspection) -> Cursors {
+  if found.pattern is some(pattern) and pattern.crests is [a, b, ..] { return Cursors { a, b } }
+  Cursors { a: 0, b: found.trace.heights.size - 1 }
 }
 
 pub fn App.window(self, room: Room) -> Window { @viewport.window(@inspection.trace, room) }
@@ -32,8 +44,16 @@ pub fn App.apply(edit self, action: Action, room: Room) {
   // Only a change of cutoff changes what's measured.
   claim action is :next_cutoff or identical(@inspection, old @inspection)
 
+  // Panning and magnifying leave the cursors on their samples.
+  claim if action is :look(_) { @cursors == old @cursors }
+
   match action {
     :look(change) => @look(change, room)
+    :move(move) => @move(move, room)
+    :switch_cursor => {
+      @cursors.switch()
+      @reveal_cursor(room)
+    }
     :next_cutoff => @use_next_cutoff()
   }
 }
@@ -42,11 +62,36 @@ fn App.look(edit self, change: Look, room: Room) {
   match change {
     :pan(direction) => @viewport.pan(direction.sign, @inspection.trace, room)
     :widen(direction) =>
-      @viewport.widen(direction.sign, @window(room).middle(), @inspection.trace, room)
+      @viewport.widen(direction.sign, @cursors.active_sample(), @inspection.trace, room)
     :heighten(direction) => @viewport.heighten(direction.sign, @inspection, @band, room)
     :next_band => @band = Band.all[(Int(@band) + 1) % Band.all.size]
     :fit => @viewport = Viewport.new()
   }
+}
+
+fn App.move(edit self, move: Move, room: Room) {
+  sample = @destination(move, room) else return
+  @cursors.move_to(sample)
+  if move is :scratch(_) { @viewport.center_on(sample) } else { @reveal_cursor(room) }
+}
+
+// Returns none if there's no mark or scratch to go to.
+fn App.destination(self, move: Move, room: Room) -> Size? {
+  from = @cursors.active_sample()
+  last = @inspection.trace.heights.size - 1
+  match move {
+    :column(direction) =>
+      (from + direction.sign * @window(room).samples_in(dots_per_column)).clamp(0, last)
+    :mark(direction) => next_stop((try @inspection.pattern).crests, from, direction is :forward)
+    :scratch(direction) =>
+      next_stop(@inspection.scratches.map(scratch => scratch.sample), from, direction is :forward)
+    :end(direction) => if direction is :forward { last } else { 0 }
+  }
+}
+
+fn App.reveal_cursor(edit self, room: Room) {
+  sample = @cursors.active_sample()
+  if not @window(room).shows(sample) { @viewport.center_on(sample) }
 }
 
 fn App.use_next_cutoff(edit self) {

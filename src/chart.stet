@@ -2,6 +2,7 @@
 import extra/tui { Color, Frame, Style }
 import ./app { App }
 import ./bands { Band }
+import ./cursors { Cursor }
 import ./curve { Axes }
 import ./inspection { Inspection }
 import ./magnification { Magnification, dots_per_column, dots_per_row }
@@ -17,6 +18,7 @@ pub const min_rows = 3 + rulers.rows
 const rows_for_all_bands = 9 + rulers.rows
 
 const faint = Style { dim: true }
+const cursor_style = Style { color: :yellow, bold: true }
 
 table color(band: Band) -> Color {
   :shape     => :blue
@@ -94,9 +96,24 @@ fn band_plot(app: App, band: Band, vertical: Magnification, space: Room) -> Fram
   heights = app.inspection.bands.heights(band)
   window = app.window(space)
   span = F64(plot.rows * dots_per_row - 1) * vertical.nanometers_per_dot()
-  kept = heights[min(window.middle(), heights.size - 1)]
+  active = app.cursors.active_sample()
+  kept = heights[if window.shows(active) { active } else { window.middle() }]
   axes = Axes { window, vertical, middle: middle_height(heights, span, kept) }
-  curve.draw(edit plot, heights, axes, column => column_style(app.inspection, band, window, column))
+  columns = Cursor.all.map(cursor => window.column_of(F64(app.cursors.sample(cursor))))
+
+  // The curve goes over the cursors' lines, so they hide none of it.
+  for column in columns {
+    for row in 0..plot.rows { plot.put(column, row, "┊", Style { color: :yellow }) }
+  }
+
+  curve.draw(edit plot, heights, axes, column => {
+    if columns.has(column) {
+      cursor_style
+    } else {
+      column_style(app.inspection, band, window, column)
+    }
+  })
+
   plot
 }
 

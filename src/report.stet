@@ -1,5 +1,7 @@
 // Puts the findings into words.
 import extra/tui { Run, Style }
+import ./bands { Band }
+import ./cursors { Cursors }
 import ./inspection { Caution, Inspection, Percent }
 import ./marks
 import ./roughness
@@ -25,12 +27,32 @@ pub fn findings(found: Inspection) -> List<Line> {
   }
 
   lines.push(line("Samples", sample_counts(found)))
+  if found.measurement is :measured(_) { lines.push(marks_line(found)) }
+  lines
+}
+
+// These lines change as the cursors move.
+pub fn readings(found: Inspection, cursors: Cursors, band: Band) -> List<Line> {
+  var lines: List<Line> = [cursor_line(found, cursors, band)]
   if found.measurement is :measured(_) {
-    lines.push(marks_line(found))
-    lines.push(line("Scratch", scratch_summary(found)))
+    lines.push(line("Scratch", scratch_text(found, cursors.active_sample())))
   }
 
   lines
+}
+
+fn cursor_line(found: Inspection, cursors: Cursors, band: Band) -> Line {
+  distance = found.trace.distance(cursors.samples_apart())
+  turns = (F64(distance) / F64(found.job.feed.units)).to_fixed(2)
+  active = cursors.active_sample()
+  place = millimeters(found.trace.position(active))
+  height = microns(found.bands.heights(band)[active])
+  line(
+    "Cursors",
+    "{millimeters(distance)} apart = {turns} turns",
+    Style { color: :yellow },
+    "  {cursors.active.name.upper_ascii()} at {place}, {height}",
+  )
 }
 
 fn line(title: Str, text: Str, style: Style = Style {}, rest: Str = "") -> Line {
@@ -101,6 +123,14 @@ fn marks_line(found: Inspection) -> Line {
     style,
     "  every {millimeters(pattern.spacing)}, {off}% off the feed ({allowed}% allowed)",
   )
+}
+
+fn scratch_text(found: Inspection, cursor: Size) -> Text {
+  index = found.scratches.find_where(scratch => scratch.sample == cursor)
+    else return scratch_summary(found)
+  depth = microns(found.scratches[index].depth)
+  counted = if found.layout.is_used(cursor) { "counted in Ra" } else { "not counted in Ra" }
+  "{index + 1} of {found.scratches.size}, {depth} below the mean line, {counted}"
 }
 
 fn scratch_summary(found: Inspection) -> Text {

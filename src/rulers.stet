@@ -1,20 +1,61 @@
-// The rows below the bands, which show the sampling lengths and the position along the part.
+// The rows below the bands. They show the cursors, the scratches and each turn of the feed, then
+// the sampling lengths, and then the position along the part.
 import extra/tui { Frame, Style }
 import ./app { App }
+import ./cursors { Cursor }
 import ./magnification { dots_per_column }
 import ./sampling { Layout }
 import ./stylus { Trace }
 import ./units { nearest }
 import ./viewport { Window }
 
-pub const rows = 2
+pub const rows = 3
 
 const faint = Style { dim: true }
 const min_columns_per_label = 10
+const min_columns_per_turn = 2
 
 pub fn draw(edit frame: Frame, top: Int, app: App, window: Window) {
-  draw_lengths(edit frame, top, app.inspection.layout, window)
-  draw_positions(edit frame, top + 1, app.inspection.trace, window)
+  draw_turns(edit frame, top, app, window)
+  draw_cursors(edit frame, top, app, window)
+  draw_lengths(edit frame, top + 1, app.inspection.layout, window)
+  for scratch in app.inspection.scratches {
+    frame.put(window.column_of(F64(scratch.sample)), top + 1, "▲", Style {
+      color: :red,
+      bold: true,
+    })
+  }
+
+  draw_positions(edit frame, top + 2, app.inspection.trace, window)
+}
+
+// A tick for each turn of the feed, counted from cursor A. Feed marks stay in line with the ticks,
+// and other marks drift away from them.
+fn draw_turns(edit frame: Frame, row: Int, app: App, window: Window) {
+  trace = app.inspection.trace
+  per_turn = F64(app.inspection.job.feed.units) / trace.step
+  if per_turn < F64(min_columns_per_turn * dots_per_column) * window.samples_per_dot { return }
+
+  start = F64(app.cursors.a)
+  end = min(window.sample_at(window.dots), F64(trace.heights.size - 1))
+  for turn in nearest(((window.left - start) / per_turn).ceil())..=nearest(
+    ((end - start) / per_turn).floor()
+  ) {
+    frame.put(window.column_of(start + F64(turn) * per_turn), row, "╵", Style { color: :magenta })
+  }
+}
+
+// The active cursor is drawn last, in case the two share a column.
+fn draw_cursors(edit frame: Frame, row: Int, app: App, window: Window) {
+  for cursor in Cursor.all.sorted_by(cursor => cursor == app.cursors.active) {
+    style = Style { color: :yellow, bold: true, reverse: cursor == app.cursors.active }
+    frame.put(
+      window.column_of(F64(app.cursors.sample(cursor))),
+      row,
+      cursor.name.upper_ascii(),
+      style,
+    )
+  }
 }
 
 // The unreliable ends are shaded, each complete length is bracketed, and the rest is dotted.

@@ -6,6 +6,15 @@ import ./chart
 import ./report { Line }
 
 const bindings: List<(Key, Action)> = [
+  (:left, :move(:column(:back))),
+  (:right, :move(:column(:forward))),
+  (:char('M'), :move(:mark(:back))),
+  (:char('m'), :move(:mark(:forward))),
+  (:char('S'), :move(:scratch(:back))),
+  (:char('s'), :move(:scratch(:forward))),
+  (:home, :move(:end(:back))),
+  (:end, :move(:end(:forward))),
+  (:char(' '), :switch_cursor),
   (:char('['), :look(:pan(:back))),
   (:char(']'), :look(:pan(:forward))),
   (:page_up, :look(:pan(:back))),
@@ -21,6 +30,10 @@ const bindings: List<(Key, Action)> = [
 ]
 
 const key_help: List<(Text, Text)> = [
+  ("← →", "cursor"),
+  ("space", "A or B"),
+  ("m M", "mark"),
+  ("s S", "scratch"),
   ("+ -", "magnify H"),
   ("↑ ↓", "magnify V"),
   ("b", "band"),
@@ -50,14 +63,19 @@ data Plan { chart_top: Size, chart_rows: Size, footer: List<Line> }
 
 // On a small screen, the chart keeps its rows and the end of the footer is lost.
 fn plan(app: App, columns: Size, rows: Size) -> Plan {
-  footer =
-    (report.findings(app.inspection) + [help_line()]).flat_map(line => tui.wrap(line, columns))
+  // The readings don't wrap, since the chart would then change size as a cursor moved.
+  footer = report.findings(app.inspection).flat_map(line => tui.wrap(line, columns))
+    + report.readings(app.inspection, app.cursors, app.band).map(line => cut_to_fit(line, columns))
+    + tui.wrap(help_line(), columns)
   Plan {
     chart_top: if rows > chart.min_rows + footer.size { 1 } else { 0 },
     chart_rows: max(rows - 1 - footer.size, min(rows, chart.min_rows)),
     footer,
   }
 }
+
+// This cuts between words, since part of a number would read as another number.
+fn cut_to_fit(line: Line, columns: Size) -> Line { tui.wrap(line, columns).first() else [] }
 
 // Spaces that don't break keep a key beside what it does.
 fn help_line() -> Line {

@@ -1,7 +1,8 @@
 // A Session runs the view with no terminal.
+import random
 import ./demo
 import ./inspection { Feed, Inspection, Job, Limit }
-import ./stylus { Trace }
+import ./stylus { Height, Step, Trace }
 import ./surfaces { ground, trace_of }
 
 fn app_for(trace: Trace, feed: Feed = 0.2, limit: Limit = 1.6) -> App {
@@ -9,6 +10,11 @@ fn app_for(trace: Trace, feed: Feed = 0.2, limit: Limit = 1.6) -> App {
 }
 
 const up = "\x1b[A"
+const down = "\x1b[B"
+const right = "\x1b[C"
+const left = "\x1b[D"
+const home = "\x1b[H"
+const end = "\x1b[F"
 
 // Returns the text on the screen after these keys are typed.
 fn screen(take app: App, keys: Str = "", size: (Int, Int) = (80, 24)) -> Text {
@@ -62,16 +68,16 @@ test "the three bands are drawn, with their sampling lengths and positions" {
   shown = screen(app_for(demo.shaft()))
   expect ["Shape tilt 5.", "Waviness Wt 4.", "▶ Roughness Rt 1"].all(title => shown.contains(title))
   expect shown.contains(
-    "░░░░░├─────────┼─────────┼─────────┼─────────┼─────────┼─────────┤···░░░░░\n"
+    "░░░░░├─────────┼─────▲───┼─────────┼─────────┼─────▲───┼─────────┤···░░░░░\n"
   )
   expect shown.contains("╵0 mm       ╵1           ╵2")
 }
 
 test "keys change the magnifications, and f puts them back" {
   app = app_for(demo.shaft())
-  expect magnifications(screen(app)) == [("25", "160"), ("25", "1600"), ("25", "1600")]
+  expect magnifications(screen(app)) == [("25", "160"), ("25", "1600"), ("25", "1000")]
   expect magnifications(screen(app, "++{up}b{up}{up}"))
-    == [("62.5", "400"), ("62.5", "1600"), ("62.5", "2500")]
+    == [("62.5", "400"), ("62.5", "1600"), ("62.5", "1600")]
   expect screen(app, "++]{up}f") == screen(app)
 }
 
@@ -79,7 +85,8 @@ test "panning moves the positions" {
   app = app_for(demo.shaft())
   expect screen(app, "+++[[[[[[[[").contains("╵0 mm")
     and not screen(app, "+++[[[[[[[[").contains("╵5.")
-  expect screen(app, "+++]]]]]]]]").contains("╵5.")
+  expect screen(app, "+++]]]]]]]]").contains("╵3.2 mm")
+  expect screen(app, "+++" + "]".repeat(20)).contains("╵5.8")
 }
 
 test "both magnifications are on any screen that has 21 columns and a row" {
@@ -88,4 +95,92 @@ test "both magnifications are on any screen that has 21 columns and a row" {
   shown = magnifications(screen(app_for(trace_of(2000, x => x)), keys, size))
   expect shown.size >= 1
   expect keys == "" or shown[shown.size - 1] == ("16000", "1000000")
+}
+
+test "the cursors count marks in turns of the feed" {
+  app = app_for(demo.shaft())
+  expect screen(app).contains("0.2000 mm apart = 1.00 turns  B at 0.6700 mm")
+  expect screen(app, "mmmM").contains("0.6000 mm apart = 3.00 turns  B at 1.0700 mm")
+  expect screen(app, "mm m").contains("0.4000 mm apart = 2.00 turns  A at 0.6700 mm")
+}
+
+test "the ticks of the feed meet the marks only if the feed is right" {
+  expect screen(app_for(demo.shaft()), "+++mm")
+    .contains("A         ╵         ╵         B         ╵")
+  expect screen(app_for(demo.shaft(), feed: 0.16), "+++mm")
+    .contains("A       ╵       ╵       ╵     B ╵")
+}
+
+test "an arrow moves a cursor by a column, and it stops at the ends" {
+  app = app_for(demo.shaft())
+  expect screen(app, right).contains("B at 0.7500 mm")
+  expect screen(app, "+".repeat(20) + left).contains("B at 0.6690 mm")
+  expect screen(app, home + left).contains("B at 0.0000 mm")
+  expect screen(app, end + right).contains("B at 5.8990 mm")
+}
+
+test "s jumps to each scratch in turn, and brings it into view" {
+  app = app_for(demo.shaft())
+  (keys, place, number) =
+    each(("s", "1.7300", 1), ("ss", "4.1450", 2), ("sss", "1.7300", 1), ("S", "4.1450", 2))
+  shown = screen(app, "++++++" + keys)
+  expect shown.contains("B at {place} mm") and shown.contains("Scratch  {number} of 2")
+  expect shown.contains("▲") and shown.contains(", counted in Ra")
+}
+
+test "a scratch in an incomplete length says that it isn't in Ra" {
+  app = app_for(trace_of(5500, x => surfaces.groove(x, 4900.0, 15.0, 9000.0)))
+  expect screen(app, "s").contains("not counted in Ra") and screen(app).contains("Ra 0.0")
+}
+
+test "m and s do nothing if there's nowhere to go" {
+  app = app_for(trace_of(2000, _ => 0.0))
+  expect screen(app, "mMsS") == screen(app)
+}
+
+fn figures(shown: Str) -> List<Text> {
+  shown.lines().filter_map(line => {
+    if ["Finish", "Samples", "Marks", "Cursors", "Scratch"].any(title => line.starts_with(title)) {
+      return "{line}"
+    }
+
+    if ["tilt", "Wt", "Rt"].any(name => line.contains(name)) {
+      "{line.cut_text("─").0}"
+    } else {
+      none
+    }
+  })
+}
+
+const look_keys: List<Text> = ["+", "+", "-", up, down, "[", "]", "f"]
+
+test "no figure on the screen changes with magnifying or panning" {
+  app = app_for(demo.shaft())
+  expected = figures(screen(app, "s"))
+  expect expected.size == 8
+  for seed in 0..20 {
+    var rng = random.new(seed)
+    keys = List.filled_by(12, _ => look_keys[rng.below(look_keys.size)]).join("")
+    expect figures(screen(app, "s" + keys)) == expected
+  }
+}
+
+type Few = Int where 0 <= it <= 40
+
+test "any keys work on any trace and any screen" (
+  motif: List<Height>,
+  step: Step?,
+  feed: Feed,
+  size: (Few, Few),
+  choices: [u8; 12],
+) {
+  heights = List.filled(6, motif.first_items(20) + [0]).flat_map(part => part)
+  var app = app_for(Trace { step: step else 40_000.0, heights }, feed)
+  var session = ui.Session.new((2 * size.0, size.1))
+  for choice in choices {
+    session.send_event(:key(bindings[choice % bindings.size].0, :plain))
+    frame = session.render((edit provider) => with ui.View = edit provider { show(edit app) })
+    expect app.cursors.a < heights.size and app.cursors.b < heights.size
+    expect frame.columns < 21 or frame.rows == 0 or magnifications(frame.text()).size >= 1
+  }
 }
