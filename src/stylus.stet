@@ -40,6 +40,10 @@ const unit_names: List<Text> = ["m", "cm", "mm", "um", "nm", "in", "inch", "inch
 pub fn parse(text: Str, step: Step?) -> Trace {
   samples = read_samples(text, has_positions: step is none)
   if samples.size < 2 { fail BadTrace { problem: :too_few } }
+  if step is some(given)
+      and given * F64(samples.size - 1) > max_position_millimeters * units.per_millimeter {
+    fail BadTrace { problem: :out_of_range }
+  }
 
   Trace {
     origin: nearest(samples[0].position),

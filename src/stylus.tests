@@ -16,6 +16,10 @@ test "heights alone take their step from the caller" {
   expect refusal("1,5\n2,5\n", 500.0) == (:extra_step, 1)
 }
 
+test "a step can't take the positions out of range" {
+  expect refusal("1\n2\n3\n", 1.0e12) == (:out_of_range, none)
+}
+
 test "a heading may name mm and µm" {
   heading = each("x_mm,z_um", "X [mm];Z [µm]", "x in mm, z in microns", "mm \u{fffd}m")
   expect parse("{heading}\n0,1\n1,2", none).heights == [1000, 2000]
