@@ -4,6 +4,7 @@ import fcntl
 import math
 import os
 import pty
+import re
 import select
 import struct
 import subprocess
@@ -21,6 +22,11 @@ def write_trace(name, samples, step_microns):
             file.write(f"{x / 1000:.5f},{2 * math.sin(math.tau * x / 100) + x / 500 - scratch:.3f}\n")
 
 
+def drawn(output):
+    """On a blank row, the program moves the cursor in place of writing a space."""
+    return re.sub(r"\x1b\[\d+;\d+H", " ", output.decode(errors="replace"))
+
+
 def play(arguments, steps):
     """Types each step's keys, waits for each of its texts to be drawn, and then quits."""
     terminal, inner = pty.openpty()
@@ -31,8 +37,8 @@ def play(arguments, steps):
         for keys, texts in steps:
             os.write(terminal, keys.encode())
             output, deadline = b"", time.monotonic() + 50
-            while not all(text.encode() in output for text in texts):
-                assert child.poll() is None and time.monotonic() < deadline, (texts, output)
+            while not all(text in drawn(output) for text in texts):
+                assert child.poll() is None and time.monotonic() < deadline, (texts, drawn(output))
                 if select.select([terminal], [], [], 0.1)[0]:
                     output += os.read(terminal, 65536)
 
@@ -49,5 +55,16 @@ def play(arguments, steps):
 write_trace("shaft.csv", 4800, 1)
 play(["shaft.csv", "--feed", "0.1", "--limit", "0.8"], [
     ("", ["TOO ROUGH", "Ra 1.28", "5 × 800 used of 4800", "FROM THE FEED", "at 2.0750 mm"]),
+    ("mm", ["3.00 turns"]),
+    ("+\x1b[A", ["H ×40 ", "V ×1600 "]),
     ("c", ["cutoff 2.5 mm", "NOT MEASURED"]),
+])
+
+# A million samples, which is 100 mm at a tenth of a micron.
+write_trace("long.csv", 1_000_000, 0.1)
+play(["long.csv", "--feed", "0.1", "--limit", "1.6"], [
+    ("", ["WITHIN LIMIT", "Ra 1.27", "124 × 8000 used of 1000000", "every 0.1000 mm"]),
+    ("s", ["1 of 1", "B at 2.0750 mm"]),
+    ("+++++", ["H ×10 "]),
+    ("c", ["39 × 25000 used of 1000000"]),
 ])
