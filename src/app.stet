@@ -41,8 +41,11 @@ fn first_cursors(found: Inspection) -> Cursors {
 pub fn App.window(self, room: Room) -> Window { @viewport.window(@inspection.trace, room) }
 
 pub fn App.apply(edit self, action: Action, room: Room) {
-  // Only a change of cutoff changes what's measured.
+  // Only a change of cutoff changes what's measured, and nothing changes the trace or the job.
   claim action is :next_cutoff or identical(@inspection, old @inspection)
+
+  claim identical(@inspection.trace, old @inspection.trace)
+    and @inspection.job == old @inspection.job
 
   // Panning and magnifying leave the cursors on their samples.
   claim if action is :look(_) { @cursors == old @cursors }

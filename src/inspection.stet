@@ -28,7 +28,14 @@ pub type Inspection {
   pub readonly pattern: Pattern?,
   pub readonly scratches: List<Scratch>,
 }
-  claim @layout.total == @trace.heights.size
+  // The layout and the bands are of this trace, at this cutoff.
+  claim @layout.total == @trace.heights.size and @layout.per_length == @cutoff.samples(@trace.step)
+  claim @bands.shape.size == @layout.total
+    and @bands.waviness.size == @layout.total
+    and @bands.roughness.size == @layout.total
+  claim every i in 0..@layout.total {
+    @bands.shape[i] + @bands.waviness[i] + @bands.roughness[i] == @trace.heights[i]
+  }
   // The verdict is about this trace's roughness band and this drawing's limit.
   claim @measurement == roughness.measure(@bands.roughness, @layout, @job.limit.units)
   // Marks are put down to the feed just when their spacing is within tolerance of it.
