@@ -22,3 +22,6 @@
 - A sampling length is the whole number of samples that's nearest to the cutoff. Heights are rounded to a nanometer, and there's no short-wave (λs) filter.
 - Ra, Rz and the marks' difference from the feed are rounded up, so a figure on the screen never contradicts the verdict beside it. A figure that's exactly at its limit passes.
 - Heights beyond a meter, positions beyond a kilometer, steps under a nanometer and feeds over a meter are refused as mistakes.
+- The screen has a caution if Ra rests on fewer than five lengths, if the cutoff is shorter than ISO 4288 uses for the feed, or if the samples are too far apart to show the feed. The verdict is still given.
+- The cursors start on two neighboring marks, or at the trace's ends if it has no marks. Jumps go round from the last mark or scratch to the first. A band that's too tall slides to keep the active cursor in view.
+- A short terminal shows only the selected band, and then loses the lines below it, from the bottom.
