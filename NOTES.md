@@ -25,3 +25,4 @@
 - The screen has a caution if Ra rests on fewer than five lengths, if the cutoff is shorter than ISO 4288 uses for the feed, or if the samples are too far apart to show the feed. The verdict is still given.
 - The cursors start on two neighboring marks, or at the trace's ends if it has no marks. Jumps go round from the last mark or scratch to the first. A band that's too tall slides to keep the active cursor in view.
 - A short terminal shows only the selected band, and then loses the lines below it, from the bottom.
+- A heading that names mm but not µm is refused, since the heights might be in mm. Units in a `#` comment aren't checked.
