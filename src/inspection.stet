@@ -30,6 +30,7 @@ pub type Inspection {
 }
   // The layout and the bands are of this trace, at this cutoff.
   claim @layout.total == @trace.heights.size and @layout.per_length == @cutoff.samples(@trace.step)
+  claim @bands == bands.separate(@trace.heights, @layout.per_length)
   claim @bands.shape.size == @layout.total
     and @bands.waviness.size == @layout.total
     and @bands.roughness.size == @layout.total

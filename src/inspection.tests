@@ -31,6 +31,23 @@ test "spacing is in real lengths, whatever the step" {
     and (pattern.spacing - 127_000).abs() < 100
 }
 
+test "at every cutoff, half of a wave that's one cutoff long counts toward Ra" {
+  (cutoff, nanometers) = each(
+    (Cutoff.finest, 80.0e3),
+    (Cutoff.fine, 250.0e3),
+    (Cutoff.usual, 800.0e3),
+    (Cutoff.coarse, 2500.0e3),
+    (Cutoff.coarsest, 8000.0e3),
+  )
+  trace = Trace { ..trace_of(1200, x => wave(x, 200.0, 10_000.0)), step: nanometers / 200.0 }
+  found = Inspection.new(trace, job(0.2), cutoff)
+  expect found.layout.per_length == 200 and found.layout.lengths == 5
+
+  // The whole wave's Ra is 2/pi of its amplitude, or 6366 nm. A Gaussian that stops at half a
+  // cutoff on each side leaves 49.0% of that.
+  expect found.measurement is :measured(finish) and (finish.ra - 3118).abs() <= 2
+}
+
 test "weak measurements come with a caution" {
   expect Inspection.new(demo.shaft(), job(0.2), :fine).cautions() == [:short_cutoff]
   expect Inspection.new(demo.shaft(), job(0.2), :coarse).cautions() == [:few_lengths]

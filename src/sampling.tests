@@ -9,6 +9,16 @@ test "the standard 4.8 mm traverse has five lengths, and a sample less has four"
   expect counts(4799, 800) == (400, 4, 799, 400)
 }
 
+test "a sampling length is the nearest whole number of samples" {
+  expect [300.0, 600.0, 41_000.0, 41_100.0, 1.0e9].map(step => Cutoff.usual.samples(step))
+    == [2667, 1333, 20, 19, 1]
+}
+
+test "each cutoff is as long as its label says" {
+  cutoff = each(Cutoff.all)
+  expect units.Millimeters.read(cutoff.label.trim_suffix(" mm"))?.units == cutoff.length
+}
+
 test "a short trace has no complete length" {
   expect counts(1599, 800) == (400, 0, 799, 400)
   expect counts(500, 800) == (400, 0, 0, 100)
