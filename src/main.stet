@@ -43,6 +43,21 @@ type Failure { message: LogLine }
 // How long the program has to finish after a signal such as SIGTERM.
 const time_to_stop = 5s
 
+// The viewer starts with the job that was on the command line.
+claim before run_on_screen(app) {
+  any cli.read<Options>(_, _, _, _, _) returned options { is_for(app.inspection, options) }
+}
+
+spec fn is_for(found: Inspection, options: Options) -> Bool {
+  found.job.feed == options.feed
+    and found.job.limit == options.limit
+    and found.job.tolerance == options.tolerance
+    and match options.cutoff {
+      some(text) => units.Millimeters.read(text)?.units == found.cutoff.length
+      none => found.cutoff == Cutoff.for_feed(options.feed.units)
+    }
+}
+
 fn first_cutoff(options: Options) -> Cutoff {
   text = options.cutoff else return Cutoff.for_feed(options.feed.units)
   length = units.Millimeters.read(text)?.units
@@ -60,6 +75,11 @@ fn load(file: cli.File, step: StepMicrons?) -> Trace {
 }
 
 fn open(options: Options, cutoff: Cutoff) -> App {
+  // What's inspected is the trace that was read, with nothing done to it.
+  claim if succeeds and options.file is not none {
+    last stylus.parse returned trace and identical(trace, result.inspection.trace)
+  }
+
   job = Job { feed: options.feed, limit: options.limit, tolerance: options.tolerance }
   file = options.file else return App.new("demo", Inspection.new(demo.shaft(), job, cutoff))
   App.new(file.text(), Inspection.new(load(file, options.step), job, cutoff))

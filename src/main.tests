@@ -2,6 +2,7 @@
 import sockets { FakeSignals }
 import system { FakeDisk, FakeEnv, FakeLog, FakeStdin, FakeStdout }
 import unix { FakeTerminal }
+import extra/tui
 
 with Env = FakeEnv.new(),
   Fs, Disk = FakeDisk.new(),
@@ -14,6 +15,17 @@ with Env = FakeEnv.new(),
 const demo_job = "--demo --feed 0.2 --limit 1.6"
 
 fn words(command: Str) -> List<Text> { command.words().map(word => "{word}") }
+
+// Runs the command, quits, and returns what was on the screen before the terminal was put back.
+fn screen_of(command: Str) -> Text {
+  Env.arguments = words(command)
+  Stdin.after(1s, "q")
+  expect main() == 0
+
+  var terminal_screen = tui.HeadlessTerminal.new(80, 24, tui.PauseOptions {})
+  _ = terminal_screen.push(Stdout.out.cut_bytes("\x1b[?1049l").0, Clock.monotonic())
+  terminal_screen.text()
+}
 
 test "a file is measured, q quits, and the terminal is put back" {
   run_as_written()  // If the q were lost, the program would rightly keep running.
@@ -35,6 +47,27 @@ test "the cutoff follows a wide feed, unless it's given" {
   expect main() == 0 and Stdout.out.contains("cutoff {cutoff} mm")
 }
 
+test "the marks are judged by the feed and the tolerance that were given" {
+  run_as_written()
+
+  // The demo's marks are 0.2 mm apart, which is 4.8% off 0.21 mm and 5.7% off 0.212 mm.
+  (job, word, allowed) = each(
+    ("--feed 0.21", "FROM THE FEED", "5"),
+    ("--feed 0.212", "NOT THE FEED", "5"),
+    ("--feed 0.21 --tolerance 4.5", "NOT THE FEED", "4.5"),
+    ("--feed 0.212 --tolerance 6", "FROM THE FEED", "6"),
+  )
+  shown = screen_of("--demo --limit 1.6 {job}")
+  expect shown.contains(word) and shown.contains("({allowed}% allowed)")
+}
+
+test "the finish is judged by the limit that was given, to the nanometer" {
+  run_as_written()
+  (limit, word) = each(("0.998", "TOO ROUGH"), ("0.999", "WITHIN LIMIT"))
+  Fs.files["part.txt"] = copy "1\n-1\n".repeat(240).bytes
+  expect screen_of("part.txt --feed 0.1 --limit {limit} --step 10").contains(word)
+}
+
 test "a bad command line is refused" {
   run_as_written()
   Env.arguments = words(
@@ -44,7 +77,10 @@ test "a bad command line is refused" {
       "--demo --feed 0.2 --limit -1",
       "--feed 0.2 --limit 1",
       "part.txt {demo_job}",
+      "--demo --feed 0.2 --limit 1.5995",
       "{demo_job} --cutoff 1",
+      "{demo_job} --tolerance -1",
+      "{demo_job} --tolerance 4.96",
       "{demo_job} --tolerance 100",
       "{demo_job} --step 1",
       "part.txt --feed 0.2 --limit 1 --step 0",
