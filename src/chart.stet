@@ -6,7 +6,6 @@ import ./cursors { Cursor }
 import ./curve { Axes }
 import ./inspection { Inspection }
 import ./magnification { Magnification, dots_per_column, dots_per_row }
-import ./roughness { peak_to_valley }
 import ./rulers
 import ./units { microns, nearest }
 import ./viewport { Room, Window, middle_height }
@@ -79,15 +78,14 @@ fn draw_title(
 }
 
 fn note(found: Inspection, band: Band) -> Text {
-  heights = found.bands.heights(band)
   if band is :shape {
+    heights = found.bands.shape
     last = heights.size - 1
     tilt = F64(heights[last] - heights[0]) / F64(found.trace.distance(last)) * 1000.0
     return "tilt {tilt.to_fixed(2)} µm/mm "
   }
 
-  if found.measurement is not :measured(_) { return "" }
-  range = microns(peak_to_valley(heights[found.layout.head..found.layout.used_end()]))
+  range = microns(found.total_height(band) else return "")
   if band is :waviness { "Wt {range} " } else { "Rt {range} " }
 }
 

@@ -1,7 +1,7 @@
 // Everything that's measured from a trace. Nothing here knows how the trace is shown.
-import ./bands { Bands }
+import ./bands { Band, Bands }
 import ./marks
-import ./roughness { Measurement }
+import ./roughness { Measurement, is_range_of, peak_to_valley }
 import ./sampling { Cutoff, Layout }
 import ./scratches { Scratch }
 import ./stylus { Trace }
@@ -72,6 +72,18 @@ fn find_pattern(separated: Bands, layout: Layout, step: F64, job: Job) -> Patter
   spacing = nearest(found.period * step)
   is_from_feed = marks.matches_feed(spacing, job.feed.units, job.tolerance.units)
   Pattern { spacing, is_from_feed, crests: found.crests }
+}
+
+// Returns a band's highest point less its lowest, which is Wt for waviness and Rt for roughness.
+pub fn Inspection.total_height(self, band: Band) -> Nanometers? {
+  claim (result is not none) == (@measurement is :measured(_))
+
+  // Neither the unreliable ends nor an incomplete length counts.
+  spec end = @layout.total - @layout.tail - @layout.leftover
+  claim if result is some(range) { is_range_of(range, @bands.heights(band)[@layout.head..end]) }
+
+  if @measurement is not :measured(_) { return none }
+  peak_to_valley(@bands.heights(band)[@layout.head..@layout.used_end()])
 }
 
 // A reason to trust the figures less.

@@ -45,13 +45,22 @@ fn measured(used: [Nanometers], per_length: Size, limit: Nanometers) -> Measurem
   :measured(Roughness { ra, rz: ranges.sum().ceil_div(ranges.size), is_within_limit: ra <= limit })
 }
 
+// Whether `range` is the distance from the lowest of these heights to the highest.
+pub spec fn is_range_of(range: Int, heights: [Nanometers]) -> Bool {
+  heights.max() is some(high) and heights.min() is some(low) and range == high - low
+}
+
 pub fn peak_to_valley(heights: [Nanometers]) -> Nanometers {
+  claim is_range_of(result, heights)
+
   (low, high) = extremes(heights)
   high - low
 }
 
 pub fn extremes(heights: [Nanometers]) -> (Nanometers, Nanometers) {
   require heights.size >= 1
+
+  claim heights.min() == result.0 and heights.max() == result.1
 
   var low = heights[0], high = heights[0]
   for height in heights { (low, high) = (min(low, height), max(high, height)) }

@@ -73,6 +73,18 @@ test "the three bands are drawn, with their sampling lengths and positions" {
   expect shown.contains("╵0 mm       ╵1           ╵2")
 }
 
+test "damage in an incomplete length is in none of the figures" {
+  // The complete lengths end at 4400, and the filter reads up to 4800 for them. The groove's burrs
+  // hold as much metal as it lost, so it doesn't move the line either.
+  trace = trace_of(5500, x => {
+    surfaces.groove(x, 4950.0, 50.0, 18_000.0) - surfaces.groove(x, 4950.0, 100.0, 9000.0)
+  })
+
+  shown = screen(app_for(trace))
+  expect ["Wt", "Rt", "Ra", "Rz"].all(name => shown.contains("{name} 0.000 µm"))
+  expect shown.contains("1 found")
+}
+
 test "keys change the magnifications, and f puts them back" {
   app = app_for(demo.shaft())
   expect magnifications(screen(app)) == [("25", "160"), ("25", "1600"), ("25", "1000")]
