@@ -15,6 +15,14 @@ spec fn counted_deviation(heights: [Nanometers], layout: Layout) -> Int {
   heights[layout.head..layout.head + layout.lengths * layout.per_length].sum(z => max(z, -z))
 }
 
+// The total, over the first few lengths, of each one's highest point less its lowest.
+spec fn total_range(used: [Nanometers], per_length: Int, lengths: Int) -> Int {
+  if lengths <= 0 { return 0 }
+
+  length = used.slice((lengths - 1) * per_length, lengths * per_length) else return 0
+  total_range(used, per_length, lengths - 1) + (length.max() else 0) - (length.min() else 0)
+}
+
 // `heights` is the roughness band, and `limit` is the highest Ra that the drawing allows.
 pub fn measure(heights: [Nanometers], layout: Layout, limit: Nanometers) -> Measurement {
   require heights.size == layout.total
@@ -27,6 +35,13 @@ pub fn measure(heights: [Nanometers], layout: Layout, limit: Nanometers) -> Meas
     (found.ra - 1) * count < counted_deviation(heights, layout) <= found.ra * count
   }
 
+  // Rz is the mean of the complete lengths' ranges, rounded up.
+  claim if result is :measured(found) {
+    found.rz
+      == total_range(heights[layout.head..layout.head + count], layout.per_length, layout.lengths)
+        .ceil_div(layout.lengths)
+  }
+
   // No rounding lets a part through, or fails a good one.
   claim if result is :measured(found) {
     found.is_within_limit == (counted_deviation(heights, layout) <= limit * count)
@@ -35,14 +50,27 @@ pub fn measure(heights: [Nanometers], layout: Layout, limit: Nanometers) -> Meas
   if layout.per_length < min_samples_per_length { return :too_coarse }
   if layout.lengths == 0 { return :too_short }
 
-  measured(heights[layout.head..layout.used_end()], layout.per_length, limit)
+  measured(heights[layout.head..layout.used_end()], layout, limit)
 }
 
-fn measured(used: [Nanometers], per_length: Size, limit: Nanometers) -> Measurement {
+fn measured(used: [Nanometers], layout: Layout, limit: Nanometers) -> Measurement {
   // Rounding up means that the figure on the screen is over the limit just when the part is.
   ra = used.sum(z => z.abs()).ceil_div(used.size)
-  ranges = used.chunks(per_length).map(length => peak_to_valley(length))
-  :measured(Roughness { ra, rz: ranges.sum().ceil_div(ranges.size), is_within_limit: ra <= limit })
+  rz = sum_of_ranges(used, layout.per_length, layout.lengths).ceil_div(layout.lengths)
+  :measured(Roughness { ra, rz, is_within_limit: ra <= limit })
+}
+
+fn sum_of_ranges(used: [Nanometers], per_length: Size, lengths: Size) -> Nanometers {
+  claim result == total_range(used, per_length, lengths)
+
+  var total = 0
+  for i in 0..lengths {
+    invariant total == total_range(used, per_length, i)
+
+    total += peak_to_valley(used[i * per_length..(i + 1) * per_length])
+  }
+
+  total
 }
 
 // Whether `range` is the distance from the lowest of these heights to the highest.

@@ -12,6 +12,11 @@ test "Ra and Rz come from the complete lengths alone" (excluded: i32) {
     == :measured(Roughness { ra: 200, rz: 400, is_within_limit: true })
 }
 
+test "Rz is the mean of the lengths' ranges, rounded up" {
+  used = List.filled(19, 0) + [-300] + [401] + List.filled(19, 0)
+  expect measure_two_lengths(used, 0, 200) is :measured(found) and found.rz == 351
+}
+
 test "a fraction of a nanometer over the limit is over the limit" {
   expect measure_two_lengths(List.filled(39, 200) + [201], 0, 200)
     == :measured(Roughness { ra: 201, rz: 1, is_within_limit: false })
