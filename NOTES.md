@@ -25,4 +25,5 @@
 - The screen has a caution if Ra rests on fewer than five lengths, if the cutoff is shorter than ISO 4288 uses for the feed, or if the samples are too far apart to show the feed. The verdict is still given.
 - The cursors start on two neighboring marks, or at the trace's ends if it has no marks. Jumps go round from the last mark or scratch to the first. A band that's too tall slides to keep the active cursor in view.
 - A short terminal shows only the selected band, and then loses the lines below it, from the bottom.
-- A heading that names mm but not µm is refused, since the heights might be in mm. Units in a `#` comment aren't checked.
+- A heading's units have to be mm and then µm, or µm for the heights only, or none. Units count whether they're abbreviated, spelled out in English or joined to a name. A heading that names mm but not µm is refused, since the heights might be in mm, and so is one with a power of ten in it.
+- An unknown word in a heading is taken as a name. But one in brackets, after a slash or in another alphabet might be a unit, so it's refused unless every column's unit is named too. Units in a `#` comment aren't checked.

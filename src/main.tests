@@ -97,6 +97,17 @@ test "a bad file is refused with its line" {
   expect main() == 1 and Log.lines.any(line => line.contains("line 2: expected a height"))
 }
 
+test "a rough shaft that's written in mm gets no verdict" {
+  run_as_written()
+  heading = each("x (millimeters),z (millimeters)", "Xmm,Zmm")
+  rows = List.filled_by(480, i => "{i}e-2,{["0.001611", "-0.001611"][i % 2]}\n").join("")
+  Fs.files["part.csv"] = concat([heading, "\n", rows])
+  Env.arguments = words("part.csv --feed 0.2 --limit 1.2")
+  Stdin.after(1s, "q")
+  expect main() == 1 and Stdout.out.is_empty()
+  expect Log.lines.any(line => line.contains("line 1: the heading has to give"))
+}
+
 test "Ctrl-C isn't a success" {
   run_as_written()
   Env.arguments = words(demo_job)

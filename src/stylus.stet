@@ -1,4 +1,5 @@
 // Reads a stylus trace from text.
+import ./heading { has_usable_units }
 import ./units { Nanometers, nearest }
 
 // No stylus travels a meter up or down, or a kilometer along.
@@ -33,8 +34,6 @@ pub data BadTrace { problem: Problem, line: Int? = none }
 data Sample { line: Int, position: F64, height: Height }
 
 const separators = ascii_set(",; \t")
-const non_letters = ascii_set_where(c => c is not 'a'..='z')
-const unit_names: List<Text> = ["m", "cm", "mm", "um", "nm", "in", "inch", "inches", "uin"]
 
 // Each line has a position in mm and a height in µm, or just the height if `step` is given.
 pub fn parse(text: Str, step: Step?) -> Trace {
@@ -60,7 +59,9 @@ fn read_samples(text: Str, has_positions: Bool) -> List<Sample> {
     line = index + 1
     fields = content.split_in(separators).filter(field => not field.is_empty())
     if may_be_heading and is_heading(fields) {
-      if names_other_units(content) { fail BadTrace { problem: :wrong_units, line } }
+      if not has_usable_units(content, has_positions) {
+        fail BadTrace { problem: :wrong_units, line }
+      }
     } else {
       samples.push(read_sample(fields, line, has_positions))
     }
@@ -75,20 +76,6 @@ fn is_heading(fields: [Str]) -> Bool { fields.all(field => not starts_like_numbe
 
 fn starts_like_number(field: Str) -> Bool {
   field.bytes.first() is some('0'..='9' | '+' | '-' | '.')
-}
-
-// Heights in mm that were read as µm would pass any limit, so a heading's units are checked.
-fn names_other_units(heading: Str) -> Bool {
-  // The micro sign has two spellings in Unicode, and from a Latin-1 file it arrives as U+FFFD.
-  plain = heading.lower_ascii().replace("µ", "u").replace("μ", "u").replace("\u{fffd}", "u")
-  spelled = plain.replace("microns", "um").replace("micron", "um")
-  named = spelled
-    .replace(" in mm", " mm")
-    .replace(" in um", " um")
-    .split_in(non_letters)
-    .filter(word => unit_names.any(name => name == word))
-    .join(" ")
-  named is not "" | "um" | "mm um"
 }
 
 fn read_sample(fields: [Str], line: Int, has_positions: Bool) -> Sample {

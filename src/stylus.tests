@@ -30,6 +30,16 @@ test "a heading with other units is refused" {
   expect refusal("{heading}\n0,1\n1,2") == (:wrong_units, 1)
 }
 
+test "the heading of heights alone is checked too" {
+  expect parse("z (um)\n1\n2", 500.0).heights == [1000, 2000]
+  expect refusal("# shaft\n\nZmm\n1\n2", 500.0) == (:wrong_units, 3)
+}
+
+test "any heading is read or refused" (heading: Text) {
+  read = parse("{heading}\n0,1\n1,2", none) catch _ { return }
+  expect read.heights.last_items(2) == [1000, 2000]
+}
+
 test "a damaged line is refused and not skipped" {
   line = each("1,oops", "oops", "1,nan", "1,inf", "1,2,3", "0,001;1,25")
   expect refusal("0,1\n{line}\n2,3") == (:not_numbers, 2)

@@ -1,0 +1,113 @@
+// Checks the units in a trace file's heading. Heights in mm that were read as µm would pass any
+// limit, so where a heading might name other units, it's refused.
+
+type Unit = millimeter | micron | other
+
+// These letters are a unit wherever they are in a word. The first that's found counts.
+const stems: List<(Unit, Text)> = [
+  (:other, "inch microin thous centim decimet nano pico ngstr millimicro zoll"),
+  (:millimeter, "millim milim milím"),
+  (:micron, "micron microm mikrom"),
+]
+
+// These are a unit at the start or the end of a word.
+const symbols: List<(Unit, Text)> = [(:millimeter, "mm"), (:other, "cm nm")]
+
+// These are also parts of ordinary words, such as "datum" and "diameter". So they're a unit only
+// alone, or beside the name of a column.
+const whole_words: List<(Unit, Text)> = [
+  (:micron, "um"),
+  (:other, "m dm km pm meter meters metre metres in ins uin mil mils thou ft foot feet å Å"),
+]
+
+const column_names = "position pos distance dist length height depth profile roughness value"
+
+// A power of ten would scale the numbers, as in "z (0.1 um)".
+const scales = "10 0. 1e"
+
+const between_columns = ascii_set(",;\t")
+const non_letters = ascii_set_where(c => c is not 'a'..='z')
+
+// Returns whether the columns under this heading can be read as mm and µm, or as µm alone.
+pub fn has_usable_units(heading: Str, has_positions: Bool) -> Bool {
+  plain = simplified(heading)
+  if scales.words().any(scale => plain.contains(scale)) { return false }
+
+  columns = plain.split_in(between_columns)
+    .map(column => units_by_word(column))
+    .filter(words => not words.is_empty())
+  named = columns.flat_map(words => words.filter_map(unit => unit))
+  expected: List<Unit> = if has_positions { [:millimeter, :micron] } else { [:micron] }
+  if named == expected { return true }
+  if may_hide_unit(plain, named.size) { return false }
+
+  named.is_empty() or (named == [:micron] and not has_unit_on_positions(columns))
+}
+
+// Returns the heading in lower case, with blanks between the parts of "LateralUm" or "heightum".
+fn simplified(heading: Str) -> Text {
+  var spaced = "", is_after_lower = false
+  for c in heading.replace("uM", "um").chars {
+    match c {
+      // The micro sign has two spellings in Unicode, and from a Latin-1 file it arrives as U+FFFD.
+      'µ' | 'μ' | '\u{fffd}' => spaced.add(" u")
+      '\u{a0}' => spaced.add(" ")
+      'A'..='Z' if is_after_lower => spaced.add(" {c.lower_ascii()}")
+      else => spaced.push_char(c.lower_ascii())
+    }
+
+    is_after_lower = c is 'a'..='z'
+  }
+
+  for name in column_names.words() { spaced = spaced.replace(name, " {name} ") }
+
+  // A height is often called z(x).
+  spaced.replace("(x)", "")
+}
+
+fn units_by_word(column: Str) -> List<Unit?> {
+  words = column.split_in(non_letters).filter(word => not word.is_empty())
+  List.filled_by(words.size, i => {
+    // In "x in mm" the "in" isn't inches, but in "x in z um" and "x in zum" it is.
+    is_preposition = words[i] == "in"
+      and 0 < i < words.size - 1
+      and unit_of(words[i + 1]) is not none
+      and without_axis(words[i + 1]) == words[i + 1]
+    if is_preposition { none } else { unit_of(words[i]) }
+  })
+}
+
+fn unit_of(word: Str) -> Unit? {
+  look_up(stems, stem => word.contains(stem))
+    else look_up(symbols, symbol => word.starts_with(symbol) or word.ends_with(symbol))
+    else look_up(whole_words, whole => without_axis(word) == whole)
+}
+
+fn look_up(spellings: [(Unit, Text)], is_found: fn(Str) -> Bool) -> Unit? {
+  (try spellings.first_where(((_, words)) => words.words().any(word => is_found(word)))).0
+}
+
+fn without_axis(word: Str) -> Str {
+  if word.bytes.first() is some('x' | 'y' | 'z' | 'h') {
+    word[1..]
+  } else {
+    word.trim_suffix("x").trim_suffix("z")
+  }
+}
+
+// Whatever is in brackets, after a slash or in another alphabet might be a unit that isn't listed.
+fn may_hide_unit(plain: Str, known_units: Int) -> Bool {
+  plain.bytes.count(c => c is '(' | '[' | '{' | '<' | '/') > known_units
+    or plain.char_list().any(c => c > last_latin_letter)
+}
+
+const last_latin_letter = '\u{24f}'
+
+// If only blanks divide the columns, a unit is known to be the heights' only when it comes last.
+fn has_unit_on_positions(columns: [List<Unit?>]) -> Bool {
+  require columns.size >= 1
+
+  words = columns[0]
+  own = if columns.size == 1 { words[..words.size - 1] } else { words[..] }
+  own.any(unit => unit is not none)
+}

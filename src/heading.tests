@@ -1,0 +1,91 @@
+// The ways that a column's name and its unit are put together.
+const forms: List<Text> = [
+  "N (U)",
+  "N[U]",
+  `N {U}`,
+  "N <U>",
+  "N U",
+  "N_U",
+  "N-U",
+  "N.U",
+  "N/U",
+  "NU",
+  "N in U",
+  "N_in_U",
+  "N in (U)",
+  `"N (U)"`,
+  "N\u{a0}U",
+  "U",
+]
+
+const millimeters: List<Text> = ["mm", "MM", "Millimeters", "millimetre", "millimètres"]
+const microns: List<Text> = ["um", "µm", "μm", "\u{fffd}m", "uM", "UM", "microns", "Micrometres"]
+
+const others: List<Text> = [
+  "m", "Meters", "metre", "cm", "centimeters", "nm", "nanometres", "pm", "in", "IN", "inch",
+  "Inches", "uin", "µin", "µinch", "microinches", "mil", "mils", "thou", "thousandths", "ft", "Å",
+  "angstroms", "millimicrons", "мм", "毫米", "㎜",
+]
+
+fn column(form: Str, name: Str, unit: Str) -> Text {
+  form.replace("U", "?").replace("N", name).replace("?", unit)
+}
+
+test "named units are accepted just when they're mm and then µm, however they're written" {
+  (form, gap) = (each(forms), each(",", " "))
+  (x, z) = each(("X", "Z"), ("position", "height"))
+  all = millimeters + microns + others
+  var wrong = List<Text>()
+  for along in all {
+    for up in if millimeters.has(along) { all[..] } else { ["um", along][..] } {
+      heading = column(form, x, along) + gap + column(form, z, up)
+      if has_usable_units(heading, true) != (millimeters.has(along) and microns.has(up)) {
+        wrong.push(heading)
+      }
+    }
+  }
+
+  expect wrong == []
+}
+
+test "the heights' unit is enough, if it's µm" {
+  (form, (start, has_positions)) = (each(forms), each(("", false), ("x,", true), ("x ", true)))
+  for unit in millimeters + microns + others {
+    expect has_usable_units(start + column(form, "z", unit), has_positions) == microns.has(unit)
+  }
+}
+
+test "the positions' unit isn't taken for the heights'" {
+  expect not has_usable_units("x ({each("um", "mm")}){each(",", ";", "\t", " ")}height", true)
+  expect not has_usable_units("z in mm, step in um", false)
+}
+
+test "a unit is found when it's joined to any name" {
+  heading =
+    each("Wegmm,Höhemm", "mmX,mmZ", "inX,inZ", "Wegµm,Höheµm", "LateralUm,VerticalUm", "x1m,z1m")
+  expect not has_usable_units(heading, true)
+}
+
+test "what might be another unit is refused, unless mm and µm are named too" {
+  heading = each(`x ("), z (")`, "x,z [counts]", "x (lines), z (um)", "x/pt z/pt", "位置,高度")
+  expect not has_usable_units(heading, true)
+  expect has_usable_units(each("x (mm), z (um) [raw]", "位置 (mm),高度 (µm)"), true)
+}
+
+test "a scaled unit is refused" {
+  expect not has_usable_units("x (mm), z ({each("10um", "um/100", "0.1um", "1e3um")})", true)
+}
+
+test "ordinary words aren't units" {
+  heading = each(
+    "x,z(x)",
+    "Position,Height",
+    "Weg;Höhe",
+    "column1 column2",
+    "Distance along shaft,Surface height from datum",
+    "Profilometer travel,Summit",
+    "Diameter,Maximum within margin",
+    "x, z (um) filtered",
+  )
+  expect has_usable_units(heading, true)
+}
