@@ -17,7 +17,7 @@
 
 ## Other rules
 - A scratch is a valley more than twice as deep as the surface's usual valleys, and more than 0.1 µm deep. So a nick in the crest of a feed mark isn't one, and nor is the dip beside a burr or a shoulder. The unreliable ends aren't searched.
-- Marks have a spacing only if they repeat at least five times in the complete lengths, are at least four samples apart and are no more than a cutoff apart. Of two patterns, only the stronger is reported. A multiple or a fraction of the feed doesn't match it.
+- Marks have a spacing only if they repeat at least five times in the complete lengths, are at least four samples apart and are no more than a cutoff apart. Of two patterns, only the stronger is reported. If the surface repeats only at every second or third ripple, that's the spacing. A multiple or a fraction of the feed doesn't match it.
 - A trace is measured only if it has a complete sampling length, with at least 20 samples in it. Otherwise its bands are still drawn, but marks and scratches aren't looked for.
 - A sampling length is the whole number of samples that's nearest to the cutoff. Heights are rounded to a nanometer, and there's no short-wave (λs) filter.
 - Ra, Rz and the marks' difference from the feed are rounded up, so a figure on the screen never contradicts the verdict beside it. A figure that's exactly at its limit passes.

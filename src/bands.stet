@@ -22,6 +22,11 @@ pub fn Bands.heights(self, band: Band) -> [Nanometers] {
   }
 }
 
+// The height with the shape removed, before the filter divides it.
+pub fn Bands.leveled_height(self, sample: Size) -> Nanometers {
+  @waviness[sample] + @roughness[sample]
+}
+
 pub fn separate(heights: [Height], per_length: SamplesPerLength) -> Bands {
   require heights.size >= 2
 

@@ -68,7 +68,7 @@ pub fn Inspection.new(take trace: Trace, job: Job, cutoff: Cutoff) -> Inspection
 }
 
 fn find_pattern(separated: Bands, layout: Layout, step: F64, job: Job) -> Pattern? {
-  found = try marks.find(separated.roughness, layout)
+  found = try marks.find(separated, layout)
   spacing = nearest(found.period * step)
   is_from_feed = marks.matches_feed(spacing, job.feed.units, job.tolerance.units)
   Pattern { spacing, is_from_feed, crests: found.crests }

@@ -1,5 +1,6 @@
 // Finds the dominant spacing of the marks, and decides whether the tool's advance explains it.
 import math { tau }
+import ./bands { Bands }
 import ./fourier
 import ./roughness { usual_extremes }
 import ./sampling { Layout }
@@ -19,16 +20,21 @@ const fundamental_share = 0.8
 // The pattern is compared with itself up to this many marks along.
 const compared_marks = 3
 
+// Neighbors are unlike if their likeness is under this share of that of marks further apart.
+const unlike_share = 0.4
+
 // `period` is in samples. `crests` has the highest sample of each mark, from left to right.
 pub data Marks { period: F64, crests: List<Size> }
 
-// `heights` is the roughness band. Returns none if nothing repeats, as on a ground surface.
-pub fn find(heights: [Nanometers], layout: Layout) -> Marks? {
+// Returns none if nothing repeats, as on a ground surface.
+pub fn find(bands: Bands, layout: Layout) -> Marks? {
   require layout.lengths >= 1
 
+  heights = bands.roughness
   values = without_outliers(heights[layout.head..layout.used_end()], layout.per_length)
   longest = min(F64(values.size) / min_repeats, F64(layout.per_length))
-  period = try dominant_period(values, longest)
+  period = whole_period(bands, layout, try dominant_period(values, longest))
+  if period > longest { return none }
   if regularity(values, period) < needed_regularity(F64(values.size) / period) { return none }
 
   Marks { period, crests: crests(heights, layout.head, layout.reliable_end(), period) }
@@ -59,15 +65,54 @@ fn is_harmonic(wave: Wave, fundamental: Wave) -> Bool {
   ratio.is_near(ratio.round(), 0.05)
 }
 
+// The filter weakens a wide pattern more than its harmonics, so the strongest wave may be a half or
+// a third of the true spacing. Then neighboring marks are unlike, and the unfiltered surface has
+// the longer wave. Either sign can have another cause, such as chatter or waviness.
+fn whole_period(bands: Bands, layout: Layout, period: F64) -> F64 {
+  (first, end) = (layout.head, layout.used_end())
+  filtered = bands.roughness[first..end]
+  unfiltered = List.filled_by(end - first, i => F64(bands.leveled_height(first + i)))
+  for marks in 2..=compared_marks {
+    longer = F64(marks) * period
+    if likeness_at(filtered, period) < unlike_share * likeness_at(filtered, longer)
+        and amplitude_at(unfiltered, longer)
+          >= fundamental_share * amplitude_at(unfiltered, period) {
+      return longer
+    }
+  }
+
+  period
+}
+
+// Returns the mean product of the heights that are this far apart.
+fn likeness_at(heights: [Nanometers], distance: F64) -> F64 {
+  lag = nearest(distance)
+  math.sum(List.filled_by(heights.size - lag, i => F64(heights[i]) * F64(heights[i + lag])))
+    / F64(heights.size - lag)
+}
+
+fn amplitude_at(values: [F64], period: F64) -> F64 {
+  var even = 0.0, odd = 0.0
+  for i, value in windowed(values) {
+    angle = tau * F64(i) / period
+    even += value * angle.cos()
+    odd += value * angle.sin()
+  }
+
+  even.hypot(odd)
+}
+
+// A Hann window keeps a strong wave from leaking over the others.
+fn windowed(values: [F64]) -> List<F64> {
+  count = F64(values.size)
+  List.filled_by(values.size, i => {
+    values[i] * (1.0 - (tau * (F64(i) + 0.5) / count).cos()) * 2.0 / count
+  })
+}
+
 // Returns the waves that stand above their neighbors in the spectrum, the longest first.
 fn spectral_peaks(values: [F64]) -> List<Wave> {
-  count = F64(values.size)
-
-  // A Hann window keeps a strong wave from leaking over the others.
-  levels = fourier.magnitudes(List.filled_by(values.size, i => {
-    values[i] * (1.0 - (tau * (F64(i) + 0.5) / count).cos()) * 2.0 / count
-  }))
-
+  levels = fourier.magnitudes(windowed(values))
   var waves = List<Wave>()
   for i in 1..levels.size - 1 {
     (before, level, after) = (levels[i - 1], levels[i], levels[i + 1])

@@ -1,9 +1,9 @@
-import ./bands
+import ./bands as separation
 import ./stylus { Height }
 import ./surfaces { added, groove, ground, scallop, surface, wave }
 
 fn marks_in(heights: [Height]) -> Marks? {
-  find(bands.separate(heights, 800).roughness, Layout.new(heights.size, 800))
+  find(separation.separate(heights, 800), Layout.new(heights.size, 800))
 }
 
 fn has_period(heights: [Height], period: F64) -> Bool {
@@ -19,6 +19,46 @@ test "turned marks are measured to half a percent, through noise, waviness and t
 test "narrow grooves are spaced as they are, and not as one of their harmonics" {
   period = each(97.0, 200.0, 333.0, 400.0)
   expect has_period(surface(4800, x => groove(x.floor_mod(period), 20.0, 6.0, 5000.0)), period)
+}
+
+// Marks with strong harmonics: grooves, ridges and square threads.
+fn angular(kind: Int, x: F64, period: F64) -> F64 {
+  along = (x + 37.0).floor_mod(period) / period
+  match kind {
+    0 => groove(along, 0.5, 0.1, 5000.0)
+    1 => groove(along, 0.5, 0.25, 5000.0)
+    2 => groove(along, 0.5, 0.15, -5000.0)
+    3 => if along < 0.25 { 3000.0 } else { 0.0 }
+    else => if along < 0.5 { 3000.0 } else { 0.0 }
+  }
+}
+
+test "marks that are nearly a cutoff apart aren't taken for twice as many" {
+  (kind, period) = (each(0..5), each(645.0, 710.0, 780.0))
+  expect has_period(surface(12_000, x => angular(kind, x, period)), period)
+}
+
+test "marks that are more than a cutoff apart aren't reported as one of their harmonics" {
+  (kind, period) = (each(0..5), each(860.0, 1250.0, 1520.0, 2200.0))
+  expect marks_in(surface(12_000, x => angular(kind, x, period))) is none
+}
+
+test "waviness or scratches at a multiple of the spacing don't change it" {
+  multiple = each(2.0, 3.0)
+  expect has_period(
+    surface(5600, x => scallop(x, 100.0, 2000.0) + wave(x, 100.0 * multiple, 500.0)),
+    100.0,
+  )
+  expect has_period(
+    surface(5600, x => scallop(x, 400.0, 6000.0) + wave(x, 400.0 * multiple, 2500.0)),
+    400.0,
+  )
+
+  scratches = surface(5600, x => {
+    groove(x, 2250.0, 15.0, 60_000.0) + groove(x, 2250.0 + 100.0 * multiple, 15.0, 60_000.0)
+  })
+
+  expect has_period(added(surface(5600, x => scallop(x, 100.0, 2000.0)), scratches), 100.0)
 }
 
 test "the stronger of two patterns is the dominant one" {

@@ -51,13 +51,9 @@ fn valley_floors(heights: [Nanometers], first: Size, end: Size, rim: Nanometers)
 fn is_cut_into_surface(bands: Bands, sample: Size, per_length: Size) -> Bool {
   [-1, 1].all(side => {
     beside = List.filled_by(level_samples, i => {
-      leveled_height(bands, sample + side * (i + 1) * per_length / (4 * level_samples))
+      bands.leveled_height(sample + side * (i + 1) * per_length / (4 * level_samples))
     })
 
-    2 * (median(beside) - leveled_height(bands, sample)) >= -bands.roughness[sample]
+    2 * (median(beside) - bands.leveled_height(sample)) >= -bands.roughness[sample]
   })
-}
-
-fn leveled_height(bands: Bands, sample: Size) -> Nanometers {
-  bands.waviness[sample] + bands.roughness[sample]
 }
