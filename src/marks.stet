@@ -51,13 +51,21 @@ fn without_outliers(heights: [Nanometers], per_length: Size) -> List<F64> {
 data Wave { period: F64, amplitude: F64 }
 
 fn dominant_period(values: [F64], longest: F64) -> F64? {
-  waves = spectral_peaks(values).filter(wave => wave.period <= longest)
+  peaks = spectral_peaks(values)
+  waves = peaks.filter(wave => wave.period <= longest)
   strongest = try waves.max_by(wave => wave.amplitude)
+  if peaks.any(wave => is_side_lobe(strongest, wave)) { return none }
+
   fundamental = try waves.first_where(wave => {
     wave.amplitude >= fundamental_share * strongest.amplitude and is_harmonic(strongest, wave)
   })
 
   if nearest(fundamental.period) >= min_samples_per_mark { fundamental.period } else { none }
+}
+
+// A wave that's just too long to count leaves weaker peaks beside its own, which aren't waves.
+fn is_side_lobe(peak: Wave, of: Wave) -> Bool {
+  of.amplitude > peak.amplitude and of.period < 1.25 * peak.period
 }
 
 fn is_harmonic(wave: Wave, fundamental: Wave) -> Bool {

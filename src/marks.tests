@@ -43,6 +43,10 @@ test "marks that are more than a cutoff apart aren't reported as one of their ha
   expect marks_in(surface(12_000, x => angular(kind, x, period))) is none
 }
 
+test "a wave that's just over a cutoff long isn't reported as a shorter one" {
+  expect marks_in(surface(60_000, x => wave(x + 37.0, 803.4, 4000.0))) is none
+}
+
 test "waviness or scratches at a multiple of the spacing don't change it" {
   multiple = each(2.0, 3.0)
   expect has_period(
