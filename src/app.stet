@@ -14,6 +14,8 @@ pub type App {
   // The band that's magnified vertically, and that the cursors read their heights from.
   pub readonly band: Band = :roughness,
 }
+  // Each cursor is on a sample of the trace.
+  claim @cursors.a < @inspection.trace.heights.size and @cursors.b < @inspection.trace.heights.size
 
 pub table Direction | sign: Int {
   back              | -1

@@ -39,6 +39,18 @@ pub type Inspection {
   }
   // The verdict is about this trace's roughness band and this drawing's limit.
   claim @measurement == roughness.measure(@bands.roughness, @layout, @job.limit.units)
+  claim if @measurement is :measured(finish) {
+    finish.is_within_limit == (finish.ra <= @job.limit.units)
+  }
+  // A trace that can't be measured has no other findings either.
+  claim @measurement is :measured(_) or (@pattern is none and @scratches.is_empty())
+  // No mark or scratch is in an unreliable end.
+  claim every scratch in @scratches {
+    @layout.head <= scratch.sample < @layout.total - @layout.tail
+  }
+  claim if @pattern is some(found) {
+    every crest in found.crests { @layout.head <= crest < @layout.total - @layout.tail }
+  }
   // Marks are put down to the feed just when their spacing is within tolerance of it.
   claim if @pattern is some(found) {
     found.is_from_feed

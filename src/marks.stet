@@ -155,6 +155,8 @@ fn needed_regularity(repeats: F64) -> F64 { max(1.6 / repeats.sqrt(), 0.35) }
 
 // Each crest is looked for about a period after the last one, so this follows marks that drift.
 fn crests(heights: [Nanometers], first: Size, end: Size, period: F64) -> List<Size> {
+  claim every crest in result { first <= crest < end }
+
   width = nearest(period)
   var found = List<Size>(), start = first
   while start + width <= end {

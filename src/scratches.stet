@@ -32,6 +32,8 @@ pub fn find(bands: Bands, layout: Layout) -> List<Scratch> {
 
 // Returns the lowest sample of each run in `first..end` that's below `rim`.
 fn valley_floors(heights: [Nanometers], first: Size, end: Size, rim: Nanometers) -> List<Size> {
+  claim every floor in result { first <= floor < end }
+
   var floors = List<Size>()
   for sample in first..end {
     if heights[sample] >= rim { continue }

@@ -29,6 +29,12 @@ const bindings: List<(Key, Action)> = [
   (:char('c'), :next_cutoff),
 ]
 
+const only_c_measures: Bool =
+  bindings.all(((key, action)) => (action is :next_cutoff) == (key == :char('c')))
+
+// `App.apply` claims that no other action changes what was measured.
+pub proof fn no_other_key_measures() { claim only_c_measures }
+
 const key_help: List<(Text, Text)> = [
   ("← →", "cursor"),
   ("space", "A or B"),
@@ -45,6 +51,10 @@ const key_help: List<(Text, Text)> = [
 
 // This runs again after every key, so the state changes only inside a handler.
 pub fn show(edit app: App) {
+  // Whatever is pressed, it's the same trace and the same job.
+  claim identical(app.inspection.trace, old app.inspection.trace)
+    and app.inspection.job == old app.inspection.job
+
   if ui.is_pressed(:char('q')) { ui.quit() }
 
   ui.with_size((columns, rows) => {
