@@ -1,8 +1,11 @@
 // These tests run the real main on a fake terminal. Time is simulated, so waiting takes no time.
+import random
 import sockets { FakeSignals }
 import system { FakeDisk, FakeEnv, FakeLog, FakeStdin, FakeStdout }
 import unix { FakeTerminal }
 import extra/tui
+import ./plain
+import ./surfaces { added, ground, surface, wave }
 
 with Env = FakeEnv.new(),
   Fs, Disk = FakeDisk.new(),
@@ -16,10 +19,11 @@ const demo_job = "--demo --feed 0.2 --limit 1.6"
 
 fn words(command: Str) -> List<Text> { command.words().map(word => "{word}") }
 
-// Runs the command, quits, and returns what was on the screen before the terminal was put back.
-fn screen_of(command: Str) -> Text {
+// Runs the command, types the keys and quits. Returns the screen before the terminal was put back.
+fn screen_of(command: Str, keys: Str = "") -> Text {
   Env.arguments = words(command)
-  Stdin.after(1s, "q")
+  Stdin.after(1s, keys)
+  Stdin.after(2s, "q")
   expect main() == 0
 
   var terminal_screen = tui.HeadlessTerminal.new(80, 24, tui.PauseOptions {})
@@ -66,6 +70,66 @@ test "the finish is judged by the limit that was given, to the nanometer" {
   (limit, word) = each(("0.998", "TOO ROUGH"), ("0.999", "WITHIN LIMIT"))
   Fs.files["part.txt"] = copy "1\n-1\n".repeat(240).bytes
   expect screen_of("part.txt --feed 0.1 --limit {limit} --step 10").contains(word)
+}
+
+// Returns the number that first follows these words on the screen.
+fn figure(shown: Str, words: Str) -> F64? { (try shown.cut_text(words).1).cut(' ').0.to_float() }
+
+// Whether a figure is from `low` to `high` nanometers above the exact one.
+fn agrees(shown: Str, words: Str, microns: F64, low: F64, high: F64) -> Bool {
+  figure(shown, words) is some(read) and low <= 1000.0 * (read - microns) <= high
+}
+
+test "the screen agrees with a plain measurement of the file" (seed: u16) {
+  run_as_written()
+  var rng = random.new(seed)
+  cutoffs = [80, 250, 800, 2500, 8000]
+  (chosen, presses) = (rng.below(5), rng.below(3))
+  cutoff = cutoffs[(chosen + presses) % 5]
+  per_length = 16 + rng.below(40)
+  step = cutoff * 1000 / per_length
+  count = 2 + rng.below(7 * per_length)
+  period = F64(per_length) * (0.2 + 3.0 * rng.float())
+  heights = added(
+    ground(count, seed, 2.0, 1200.0),
+    surface(count, x => wave(x, period, 3000.0) + 40.0 * x - 9000.0),
+  )
+
+  rows = List.filled_by(count, i => "{i * step}e-6,{heights[i]}e-3\n")
+  Fs.files["part.csv"] = copy rows.join("").bytes
+  shown = screen_of(
+    "part.csv --feed 0.03 --limit 1.2 --cutoff {cutoffs[chosen]}e-3",
+    "c".repeat(presses) + "+]",
+  )
+
+  expected = plain.inspect(heights.map(z => F64(z) / 1000.0), F64(step) / 1000.0, F64(cutoff))
+  used = if expected.per_length >= 20 { "used" } else { "not used" }
+  expect shown.contains(
+    "{expected.lengths} × {expected.per_length} {used} of {count}; excluded {expected.start} start, "
+      + "{expected.end} end, {expected.incomplete} incomplete"
+  )
+
+  // The tilt is shown to two places, from the line's ends, which are rounded to a nanometer.
+  slack = 0.005 + 1000.0 / F64((count - 1) * step)
+  expect figure(shown, "tilt ") is some(tilt) and tilt.is_near(expected.tilt, slack)
+  expect shown.contains("NOT MEASURED") == (expected.figures is none)
+  figures = expected.figures else {
+    expect ["WITHIN LIMIT", "TOO ROUGH", "Rz", "Rt", "Wt"].all(word => not shown.contains(word))
+    return
+  }
+
+  // Rounding moves a height by up to half a nanometer in the roughness band, and by twice that in
+  // the waviness band. A range has two heights, and Ra and Rz are then rounded up.
+  expect agrees(shown, "  Ra ", figures.ra, -0.5, 1.5)
+    and agrees(shown, "Rz ", figures.rz, -1.0, 2.0)
+  expect agrees(shown, "Rt ", figures.rt, -1.0, 1.0) and agrees(shown, "Wt ", figures.wt, -2.0, 2.0)
+  if figures.ra > 1.2005 {
+    expect shown.contains("TOO ROUGH") and shown.contains("> 1.200 µm")
+  }
+
+  if figures.ra < 1.1995 {
+    expect shown.contains("WITHIN LIMIT") and shown.contains("≤ 1.200 µm")
+  }
 }
 
 test "a bad command line is refused" {

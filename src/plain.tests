@@ -1,0 +1,83 @@
+// A slow, plain version of the measurement, from the standards and NOTES.md. It shares no code with
+// the program, so that a slip there shows up as a difference. Lengths are in µm.
+import math { pi }
+
+pub data Figures { ra: F64, rz: F64, rt: F64, wt: F64 }
+
+// `tilt` is in µm per mm. `figures` is none if the trace can't be measured.
+pub data Expected {
+  tilt: F64,
+  per_length: Int,
+  lengths: Int,
+  start: Int,
+  end: Int,
+  incomplete: Int,
+  figures: Figures?,
+}
+
+pub fn inspect(heights: [F64], step: F64, cutoff: F64) -> Expected {
+  per_length = (cutoff / step).round().to_int() else panic("the step is too small")
+  start = min(per_length / 2, heights.size)
+  end = min(per_length / 2, heights.size - start)
+  var lengths = 0, incomplete = heights.size - start - end
+  while incomplete >= per_length {
+    (lengths, incomplete) = (lengths + 1, incomplete - per_length)
+  }
+
+  rise = slope(heights)
+  leveled = List.filled_by(heights.size, i => heights[i] - rise * F64(i))
+  Expected {
+    tilt: 1000.0 * rise / step,
+    per_length,
+    lengths,
+    start,
+    end,
+    incomplete,
+    figures: if lengths > 0 and per_length >= 20 {
+      figures(leveled, per_length, lengths)
+    } else {
+      none
+    },
+  }
+}
+
+fn slope(heights: [F64]) -> F64 {
+  var x = 0.0, z = 0.0, xx = 0.0, xz = 0.0
+  for i, height in heights {
+    (x, z, xx, xz) = (x + F64(i), z + height, xx + F64(i * i), xz + F64(i) * height)
+  }
+
+  count = F64(heights.size)
+  (count * xz - x * z) / (count * xx - x * x)
+}
+
+fn figures(leveled: [F64], per_length: Int, lengths: Int) -> Figures {
+  start = per_length / 2
+  waviness = List.filled_by(lengths * per_length, i => mean_line(leveled, start + i, per_length))
+  roughness = List.filled_by(waviness.size, i => leveled[start + i] - waviness[i])
+  Figures {
+    ra: mean(roughness.map(z => z.abs())),
+    rz: mean(roughness.chunks(per_length).map(length => range(length))),
+    rt: range(roughness),
+    wt: range(waviness),
+  }
+}
+
+fn mean_line(leveled: [F64], at: Int, per_length: Int) -> F64 {
+  var sum = 0.0, total = 0.0
+  for offset in -per_length / 2..=per_length / 2 {
+    weight = (-pi * (F64(offset) / (0.469718639 * F64(per_length))).powi(2)).exp()
+    sum += weight * leveled[at + offset]
+    total += weight
+  }
+
+  sum / total
+}
+
+fn mean(values: [F64]) -> F64 { math.sum(values) / F64(values.size) }
+
+fn range(values: [F64]) -> F64 {
+  var low = values[0], high = values[0]
+  for value in values { (low, high) = (min(low, value), max(high, value)) }
+  high - low
+}
