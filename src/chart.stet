@@ -52,7 +52,8 @@ pub fn draw(edit frame: Frame, app: App) {
   rulers.draw(edit frame, row, app, app.window(space))
 }
 
-// When the title doesn't fit, the magnifications are the last part to go.
+// When the title doesn't fit, the magnifications are the last part to go. If they're cut, an
+// ellipsis says so, since part of a number would read as another number.
 fn draw_title(
   edit frame: Frame,
   row: Int,
@@ -68,7 +69,7 @@ fn draw_title(
   noted = "{name}{note(app.inspection, band)}"
   (left, right) = [(noted, full), (name, full), (name, " {brief}")].first_where(
     ((start, end)) => tui.display_width(start + end) <= frame.columns
-  ) else ("", brief)
+  ) else ("", tui.truncate(brief, frame.columns))
 
   frame.put(0, row, "─".repeat(frame.columns), faint)
   frame.put(0, row, left, Style { color: color(band), bold: band == app.band })

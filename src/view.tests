@@ -1,5 +1,6 @@
 // A Session runs the view with no terminal.
 import random
+import ./bands { Band }
 import ./demo
 import ./inspection { Feed, Inspection, Job, Limit }
 import ./stylus { Height, Step, Trace }
@@ -107,6 +108,72 @@ test "both magnifications are on any screen that has 21 columns and a row" {
   shown = magnifications(screen(app_for(trace_of(2000, x => x)), keys, size))
   expect shown.size >= 1
   expect keys == "" or shown[shown.size - 1] == ("16000", "1000000")
+}
+
+test "a narrower screen never shows part of a magnification as if it were whole" {
+  (app, columns) = (app_for(trace_of(2000, x => x)), each(1..21))
+  title = screen(app, "+".repeat(30) + up.repeat(30), (columns, 6)).lines()[0]
+  expect title.contains("H ×16000 V ×1000000") or title.ends_with("…")
+}
+
+// Returns the length in µm that a title gives for a "col" or a "row".
+fn microns_per(cell: Str, title: Str) -> F64 {
+  (_, some(scale)) = title.cut_text("/{cell})").0.cut_last('(') else panic("there's no scale")
+  number = scale.cut(' ').0.to_float() else panic("the scale isn't a number")
+  if scale.ends_with("mm") { 1000.0 * number } else { number }
+}
+
+// Returns how many rows of dots there are from the highest dot in these lines to the lowest.
+fn height_in_dots(lines: [Str]) -> Int {
+  var rows = List<Int>()
+  for row, line in lines {
+    for c in line.chars {
+      for level, bits in [0x09, 0x12, 0x24, 0xc0] {
+        if c is '⠁'..='⣿' and (Int(c) & bits) != 0 { rows.push(4 * row + level) }
+      }
+    }
+  }
+
+  (rows.max() else 0) - (rows.min() else 0)
+}
+
+test "each band is drawn as tall as its title says" {
+  (app, band) = (app_for(demo.shaft()), each(Band.all))
+  keys = each("", down, "b" + down, "bb" + down + down)
+  lines = screen(app, keys, (100, each(40, 70))).lines()
+  top = lines.find_where(line => line.contains(band.title)) else panic("there's no title")
+  below = lines[top + 1..]
+  plot = below[..below.find_where(line => line.contains("H ×") or line.contains("░")) else 0]
+
+  heights = app.inspection.bands.heights(band)
+  microns = F64((heights.max() else 0) - (heights.min() else 0)) / 1000.0
+  per_row = microns_per("row", lines[top])
+  expect F64(height_in_dots(plot)).is_near(4.0 * microns / per_row, 1.0)
+
+  // A cell is taken to be 4 mm tall.
+  expect magnifications(lines[top])[0].1.to_float() is some(times)
+    and (times * per_row).is_near(4000.0, 0.001)
+}
+
+test "the trace is drawn as wide as the titles say" {
+  // The grooves are 300 µm apart, and s puts the first in the middle of the screen.
+  app = app_for(trace_of(6000, x => {
+    surfaces.groove(x, 3000.0, 1.0, 9000.0) + surfaces.groove(x, 3300.0, 1.0, 9000.0)
+  }))
+
+  lines = screen(app, "+".repeat(each(0..5)) + "s", (100, 40)).lines()
+  top = lines.find_where(line => line.contains("Roughness")) else panic("there's no title")
+  cells = lines[top + 6].char_list()
+  grooves = List.filled_by(cells.size, i => i).filter(i => cells[i] is '⠁'..='⣿')
+  columns = F64((grooves.max() else 0) - (grooves.min() else 0))
+  for title in lines.filter(line => line.contains("H ×")) {
+    per_column = microns_per("col", title)
+    expect columns.is_near(300.0 / per_column, 1.5)
+
+    // A cell is taken to be 2 mm wide.
+    expect magnifications(title)[0].0.to_float() is some(times)
+      and (times * per_column).is_near(2000.0, 0.001)
+  }
 }
 
 test "the cursors count marks in turns of the feed" {
