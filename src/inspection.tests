@@ -54,6 +54,14 @@ test "weak measurements come with a caution" {
   expect Inspection.new(demo.shaft(), job(0.003), :usual).cautions() == [:coarse_for_feed]
 }
 
+test "a caution starts just past its threshold" {
+  flat = trace_of(4800, _ => 0.0)
+  expect Inspection.new(flat, job(each(0.004, 0.4)), :usual).cautions() == []
+  expect Inspection.new(flat, job(0.400001), :usual).cautions() == [:short_cutoff]
+  expect Inspection.new(flat, job(0.003999), :usual).cautions() == [:coarse_for_feed]
+  expect Inspection.new(trace_of(4799, _ => 0.0), job(0.2), :usual).cautions() == [:few_lengths]
+}
+
 test "any trace can be inspected" (heights: List<Height>, step: stylus.Step, given: Job) {
   cutoff = each(Cutoff.all)
   found = Inspection.new(Trace { step, heights: heights + [0, 0] }, given, cutoff)

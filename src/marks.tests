@@ -86,9 +86,26 @@ test "tilt, waviness and one scratch aren't marks" {
   expect marks_in(surface(4800, x => groove(x, 2000.0, 20.0, 9000.0))) is none
 }
 
+test "the spacing comes from the complete lengths alone" {
+  // The complete lengths are 400..2000, and outside them is a far stronger pattern.
+  heights = surface(3199, x => {
+    if 400.0 <= x < 2000.0 { wave(x, 100.0, 1000.0) } else { wave(x, 70.0, 50_000.0) }
+  })
+
+  flat = List.filled(3199, 0)
+  bands = Bands { shape: flat, waviness: flat, roughness: heights }
+  around = Bands { ..bands, roughness: flat[..400] + heights[400..2000] + flat[2000..] }
+  expect find(bands, Layout.new(3199, 800)) is some(marks)
+    and marks.period.is_near(100.0, 0.5)
+    and marks.period == find(around, Layout.new(3199, 800))?.period
+}
+
 test "each mark has its crest" {
   marks = marks_in(surface(4800, x => scallop(x - 50.0, 200.0, 6000.0))) else panic("no marks")
   expect marks.crests == List.filled_by(20, i => 450 + 200 * i)
+
+  // The marks in an incomplete length can be jumped to as well.
+  expect marks_in(surface(5400, x => scallop(x - 50.0, 200.0, 6000.0)))?.crests.last() == 4850
 }
 
 test "the tolerance includes its edges and nothing more" {

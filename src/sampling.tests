@@ -25,6 +25,11 @@ test "a short trace has no complete length" {
   expect counts(2, 800) == (2, 0, 0, 0)
 }
 
+test "the used samples are those of the complete lengths" {
+  expect [399, 400, 4399, 4400].map(sample => Layout.new(5500, 800).is_used(sample))
+    == [false, true, true, false]
+}
+
 test "the first cutoff is 0.8 mm, unless the feed needs a longer one" {
   expect [20_000, 400_000, 400_001, 1_300_000, 1_300_001].map(feed => Cutoff.for_feed(feed))
     == [:usual, :usual, :coarse, :coarse, :coarsest]

@@ -38,6 +38,20 @@ test "a ground or flat surface has none" {
   expect places(surface(5600, x => groove(x, 3000.0, 1.0, 50.0))) == []
 }
 
+// Returns the scratches in a band that has a valley at every tenth sample, and one other at 1000.
+fn with_valley(usual: Nanometers, depth: Nanometers) -> List<Scratch> {
+  var heights = List.filled_by(2400, i => if i % 10 == 0 { -usual } else { 0 })
+  heights[1000] = -depth
+  flat = List.filled(2400, 0)
+  find(Bands { shape: flat, waviness: flat, roughness: heights }, Layout.new(2400, 800))
+}
+
+test "a scratch is more than twice as deep as the usual valleys, and more than 0.1 µm deep" {
+  (usual, edge) = each((300, 600), (10, 100))
+  expect with_valley(usual, edge) == []
+  expect with_valley(usual, edge + 1) == [Scratch { sample: 1000, depth: edge + 1 }]
+}
+
 test "a burr or a shoulder isn't a scratch" {
   expect places(surface(5600, x => groove(x, 3000.0, 30.0, -50_000.0))) == []
   expect places(surface(5600, x => if x < 3000.0 { 0.0 } else { 20_000.0 })) == []

@@ -20,6 +20,13 @@ test "a step can't take the positions out of range" {
   expect refusal("1\n2\n3\n", 1.0e12) == (:out_of_range, none)
 }
 
+test "heights go up to a meter, and positions up to a kilometer" {
+  expect parse("-1e6,1e6\n1e6,-1e6", none).heights == [1_000_000_000, -1_000_000_000]
+  expect parse("1\n2", 1.0e12).position(1) == 1_000_000_000_000
+  expect refusal("0,0\n{each("1,1000000.001", "1,-1000000.001", "1000000.001,0")}")
+    == (:out_of_range, 2)
+}
+
 test "a heading may name mm and µm" {
   heading = each("x_mm,z_um", "X [mm];Z [µm]", "x in mm, z in microns", "mm \u{fffd}m")
   expect parse("{heading}\n0,1\n1,2", none).heights == [1000, 2000]

@@ -5,6 +5,7 @@ import ./demo
 import ./inspection { Feed, Inspection, Job, Limit }
 import ./stylus { Height, Step, Trace }
 import ./surfaces { ground, trace_of }
+import ./units
 
 fn app_for(trace: Trace, feed: Feed = 0.2, limit: Limit = 1.6) -> App {
   App.new("shaft.csv", Inspection.new(trace, Job { feed, limit, tolerance: 5 }, :usual))
@@ -50,6 +51,13 @@ test "a trace that can't be measured gets no verdict" {
   expect shown.contains("NOT MEASURED") and not shown.contains("WITHIN LIMIT")
 }
 
+test "the counts add up for a trace that can't be measured too" {
+  expect screen(app_for(trace_of(500, _ => 0.0)))
+    .contains("0 × 800 used of 500; excluded 400 start, 100 end, 0 incomplete")
+  expect screen(app_for(Trace { ..trace_of(101, _ => 0.0), step: 100_000.0 }))
+    .contains("11 × 8 not used of 101; excluded 4 start, 4 end, 5 incomplete")
+}
+
 test "c measures again with the next cutoff" {
   shown = screen(app_for(demo.shaft()), "c")
   expect shown.contains("cutoff 2.5 mm") and shown.contains("only 1 of the usual 5")
@@ -92,6 +100,28 @@ test "keys change the magnifications, and f puts them back" {
   expect magnifications(screen(app, "++{up}b{up}{up}"))
     == [("62.5", "400"), ("62.5", "1600"), ("62.5", "1600")]
   expect screen(app, "++]{up}f") == screen(app)
+}
+
+test "- undoes +, and the other keys for magnifying and panning do the same as theirs" {
+  app = app_for(demo.shaft())
+  expect magnifications(screen(app, "+++-")) == magnifications(screen(app, "++"))
+  expect screen(app, "===") == screen(app, "+++")
+  expect screen(app, "+++]]\x1b[6~") == screen(app, "+++]]]")
+  expect screen(app, "+++]]\x1b[5~") == screen(app, "+++]][")
+}
+
+test "positions are the file's own, wherever it starts" {
+  app = app_for(Trace { ..demo.shaft(), origin: 20_000_000 })
+  shown = screen(app)
+  expect shown.contains("\n╵20 mm      ╵21          ╵22         ╵23          ╵24         ╵25\n")
+  expect shown.contains("B at 20.6700 mm") and shown.contains("deepest is 7.991 µm, at 21.7300 mm")
+  expect screen(app, "+++" + end).contains("╵25.8")
+}
+
+test "a short screen has the selected band, its rulers and then the verdict" {
+  lines = screen(app_for(demo.shaft()), "bb", (80, 7)).lines()
+  expect lines[0].starts_with("▶ Waviness") and magnifications(lines.join("\n")).size == 1
+  expect lines[5].starts_with("╵0 mm") and lines[6].contains("TOO ROUGH")
 }
 
 test "panning moves the positions" {
@@ -196,6 +226,20 @@ test "an arrow moves a cursor by a column, and it stops at the ends" {
   expect screen(app, "+".repeat(20) + left).contains("B at 0.6690 mm")
   expect screen(app, home + left).contains("B at 0.0000 mm")
   expect screen(app, end + right).contains("B at 5.8990 mm")
+}
+
+test "the view follows a cursor that leaves it, and otherwise stays still" {
+  app = app_for(demo.shaft())
+  expect screen(app, "+++" + end).contains("╵5.8")
+    and screen(app, "+++" + end + " ").contains("╵0.4")
+  expect screen(app, "+++mmm").contains("╵0 mm")
+}
+
+test "the cursor reads its height from the selected band" {
+  (keys, band) = each(("", Band.roughness), ("b", Band.shape), ("bb", Band.waviness))
+  app = app_for(demo.shaft())
+  height = units.microns(app.inspection.bands.heights(band)[670])
+  expect screen(app, keys).contains("B at 0.6700 mm, {height}")
 }
 
 test "s jumps to each scratch in turn, and brings it into view" {
