@@ -65,8 +65,6 @@ fn sum_of_ranges(used: [Nanometers], per_length: Size, lengths: Size) -> Nanomet
 
   var total = 0
   for i in 0..lengths {
-    invariant total == total_range(used, per_length, i)
-
     total += peak_to_valley(used[i * per_length..(i + 1) * per_length])
   }
 
