@@ -5,6 +5,7 @@
 - **How close is "within tolerance"?** It's taken as 5% of the feed, which the user can change.
 - **Is "shape" more than tilt?** It's taken as the best straight line, so a bow shows up as waviness.
 - **What does a trace file look like?** The spec doesn't say, so it's text in mm and µm.
+- **Should a file have to state its units?** Today it needn't, so rule 3 rests on the file being in mm and µm. Heights in mm read a thousand times too smooth if the file has no heading, or gives its units only in a `#` comment, as NumPy's `savetxt` does. Requiring a heading or a `--units` option would close that, but would refuse files that load today.
 
 ## Rules that must always hold
 1. My roughness figure comes from complete sampling lengths only, and never from the unreliable ends.
