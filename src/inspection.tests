@@ -1,6 +1,6 @@
 import ./demo
 import ./stylus { Height }
-import ./surfaces { trace_of, wave }
+import ./surfaces { groove, scallop, trace_of, wave }
 
 fn job(feed: Feed, limit: Limit = 1.6) -> Job { Job { feed, limit, tolerance: 5 } }
 
@@ -23,6 +23,12 @@ test "the feed doesn't sway the spacing, and another feed isn't blamed" {
   expect shaft.pattern is some(pattern)
     and not pattern.is_from_feed
     and (pattern.spacing - 200_000).abs() < 200
+}
+
+test "a scratch doesn't get twice the true feed blamed" {
+  trace = trace_of(4800, x => scallop(x, 100.0, 2000.0) + groove(x, 2500.0, 30.0, 25_000.0))
+  expect Inspection.new(trace, job(0.2), :usual).pattern?.is_from_feed == false
+  expect Inspection.new(trace, job(0.1), :usual).pattern?.is_from_feed == true
 }
 
 test "spacing is in real lengths, whatever the step" {
