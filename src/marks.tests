@@ -1,6 +1,6 @@
 import ./bands as separation
 import ./stylus { Height }
-import ./surfaces { added, groove, ground, scallop, surface, wave }
+import ./surfaces { Damage, added, drawn_part, groove, ground, scallop, surface, wave }
 
 fn marks_in(heights: [Height]) -> Marks? {
   find(separation.separate(heights, 800), Layout.new(heights.size, 800))
@@ -74,6 +74,12 @@ test "the stronger of two patterns is the dominant one" {
 test "a deep scratch doesn't hide the marks" {
   heights = surface(4800, x => scallop(x, 100.0, 2000.0) + groove(x, 2250.0, 15.0, 30_000.0))
   expect has_period(heights, 100.0)
+}
+
+test "whatever the marks and the damage, a spacing that's reported is the true one" {
+  part = drawn_part(each(0..60), each(Damage.all))
+  marks = marks_in(part.heights) else return
+  expect marks.period.is_near(part.period, 0.02 * part.period)
 }
 
 test "a ground surface has no marks" {

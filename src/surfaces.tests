@@ -38,3 +38,43 @@ pub fn ground(count: Size, seed: Int, grain: F64, deviation: F64) -> List<Height
 }
 
 pub fn added(a: [Height], b: [Height]) -> List<Height> { List.filled_by(a.size, i => a[i] + b[i]) }
+
+pub type Form = scallops | waves | teeth | grooves | ridges
+
+// Marks that are 2 µm tall.
+pub fn Form.height(self, x: F64, period: F64) -> F64 {
+  along = x.floor_mod(period) / period
+  match self {
+    :scallops => scallop(x, period, 2000.0)
+    :waves => wave(x, period, 1000.0)
+    :teeth => 2000.0 * along
+    :grooves => groove(along, 0.5, 0.1, 2000.0)
+    :ridges => groove(along, 0.5, 0.15, -2000.0)
+  }
+}
+
+pub type Damage = undamaged | scratch | gouge | burr | shoulder
+
+// The damage reaches `half_width` samples to each side of `at`.
+pub data Part { heights: List<Height>, period: F64, at: F64, half_width: F64 }
+
+// Draws a standard trace for the 0.8 mm cutoff: five lengths, with marks up to 0.4 mm apart, and
+// some waviness and noise. The damage is 8 to 30 µm deep or tall.
+pub fn drawn_part(seed: Int, damage: Damage) -> Part {
+  var rng = random.new(seed)
+  (count, form) = (4800 + rng.below(800), Form.all[rng.below(Form.all.size)])
+  (period, phase) = (30.0 + 370.0 * rng.float().powi(2), 1000.0 * rng.float())
+  (at, depth) = (600.0 + F64(count - 1200) * rng.float(), 8000.0 + 22_000.0 * rng.float())
+  half_width = (6.0 + 24.0 * rng.float()) * (if damage is :gouge { 5.0 } else { 1.0 })
+  cut = surface(count, x => {
+    form.height(x + phase, period) + wave(x, 2500.0, 800.0) + match damage {
+      :undamaged => 0.0
+      :scratch => groove(x, at, half_width, depth)
+      :gouge => if x.is_near(at, half_width) { -depth } else { 0.0 }
+      :burr => groove(x, at, half_width, -depth)
+      :shoulder => if x > at { depth } else { 0.0 }
+    }
+  })
+
+  Part { heights: added(cut, ground(count, seed, 2.0, 50.0)), period, at, half_width }
+}
