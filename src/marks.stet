@@ -82,21 +82,27 @@ fn whole_period(bands: Bands, layout: Layout, period: F64) -> F64 {
   unfiltered = List.filled_by(end - first, i => F64(bands.leveled_height(first + i)))
   for marks in 2..=compared_marks {
     longer = F64(marks) * period
-    if likeness_at(filtered, period) < unlike_share * likeness_at(filtered, longer)
-        and amplitude_at(unfiltered, longer)
-          >= fundamental_share * amplitude_at(unfiltered, period) {
-      return longer
-    }
+    width = nearest(longer)
+
+    // Each pair of repeats has one vote, so a deep scratch can't outweigh the rest of the trace.
+    votes = List.filled_by(filtered.size / width - 1, i => {
+      (from, to) = (i * width, (i + 2) * width)
+      likeness_at(filtered[from..to], period)
+          < unlike_share * likeness_at(filtered[from..to], longer)
+        and amplitude_at(unfiltered[from..to], longer)
+          >= fundamental_share * amplitude_at(unfiltered[from..to], period)
+    })
+
+    if 2 * votes.count(vote => vote) > votes.size { return longer }
   }
 
   period
 }
 
-// Returns the mean product of the heights that are this far apart.
+// Adds up the products of the first half of the heights with those that are this far along.
 fn likeness_at(heights: [Nanometers], distance: F64) -> F64 {
   lag = nearest(distance)
-  math.sum(List.filled_by(heights.size - lag, i => F64(heights[i]) * F64(heights[i + lag])))
-    / F64(heights.size - lag)
+  math.sum(List.filled_by(heights.size / 2, i => F64(heights[i]) * F64(heights[i + lag])))
 }
 
 fn amplitude_at(values: [F64], period: F64) -> F64 {
