@@ -76,6 +76,11 @@ test "a deep scratch doesn't hide the marks" {
   expect has_period(heights, 100.0)
 }
 
+test "a wide gouge doesn't hide the marks" {
+  gouge = surface(5600, x => if x.is_near(2700.0, 150.0) { -20_000.0 } else { 0.0 })
+  expect has_period(added(surface(5600, x => scallop(x, 200.0, 2000.0)), gouge), 200.0)
+}
+
 test "whatever the marks and the damage, a spacing that's reported is the true one" {
   part = drawn_part(each(0..60), each(Damage.all))
   marks = marks_in(part.heights) else return
