@@ -87,6 +87,11 @@ test "whatever the marks and the damage, a spacing that's reported is the true o
   expect marks.period.is_near(part.period, 0.02 * part.period)
 }
 
+test "no one piece of damage hides marks that repeat sixteen times" {
+  part = drawn_part(each(0..60), each(Damage.all))
+  expect part.period > 250.0 or marks_in(part.heights) is not none
+}
+
 test "a ground surface has no marks" {
   expect marks_in(ground(each(1600, 4800), each(0..50), each(2.0, 20.0, 200.0), 800.0)) is none
 }
