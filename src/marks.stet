@@ -2,7 +2,7 @@
 import math { tau }
 import ./bands { Bands }
 import ./fourier
-import ./roughness { usual_extremes }
+import ./roughness { extremes, median, usual_extremes }
 import ./sampling { Layout }
 import ./units { Nanometers, nearest }
 
@@ -30,14 +30,22 @@ pub data Marks { period: F64, crests: List<Size> }
 pub fn find(bands: Bands, layout: Layout) -> Marks? {
   require layout.lengths >= 1
 
-  heights = bands.roughness
-  values = without_outliers(heights[layout.head..layout.used_end()], layout.per_length)
+  used = bands.roughness[layout.head..layout.used_end()]
+  values = without_outliers(used, layout.per_length)
+
+  // A patch of marks on a smooth part looks like damage, so everything is searched first.
+  period = try (regular_period(values, bands, layout)
+    else regular_period(without_damage(values, used, layout.per_length), bands, layout))
+  Marks { period, crests: crests(bands.roughness, layout.head, layout.reliable_end(), period) }
+}
+
+fn regular_period(values: [F64], bands: Bands, layout: Layout) -> F64? {
   longest = min(F64(values.size) / min_repeats, F64(layout.per_length))
   period = whole_period(bands, layout, try dominant_period(values, longest))
   if period > longest { return none }
   if regularity(values, period) < needed_regularity(F64(values.size) / period) { return none }
 
-  Marks { period, crests: crests(heights, layout.head, layout.reliable_end(), period) }
+  period
 }
 
 // One deep scratch can hold more energy than all of the marks, so this cuts it off.
@@ -46,6 +54,21 @@ fn without_outliers(heights: [Nanometers], per_length: Size) -> List<F64> {
   clipped = heights.map(height => F64(min(max(height, low), high)))
   mean = math.sum(clipped) / F64(clipped.size)
   clipped.map(value => value - mean)
+}
+
+// A gouge or a shoulder drags the mean line away from the metal around it, which can drown the
+// marks. This blanks the values wherever the heights stray twice as far as in a typical length.
+fn without_damage(values: [F64], heights: [Nanometers], per_length: Size) -> List<F64> {
+  usual = median(heights.chunks(per_length).map(length => furthest(length)))
+  stretch = per_length / 4
+  is_damaged = heights.chunks(stretch).map(part => furthest(part) > 2 * usual)
+  List.filled_by(values.size, i => if is_damaged[i / stretch] { 0.0 } else { values[i] })
+}
+
+// Returns the greatest distance from the mean line.
+fn furthest(heights: [Nanometers]) -> Nanometers {
+  (low, high) = extremes(heights)
+  max(-low, high)
 }
 
 data Wave { period: F64, amplitude: F64 }
