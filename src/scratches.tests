@@ -27,6 +27,11 @@ test "a ragged scratch on a ground surface counts once" {
   expect found.size == 1 and (found[0] - 3000).abs() <= 10
 }
 
+test "a scratch with a wide, flat floor is found" {
+  gouged = surface(5600, x => turned(x) - (if x.is_near(2500.0, 150.0) { 20_000.0 } else { 0.0 }))
+  expect places(gouged) is [place] and 2350 <= place <= 2650
+}
+
 test "regular valleys aren't scratches, however deep or narrow" {
   period = each(50.0, 200.0, 400.0, 600.0)
   expect places(surface(5600, x => scallop(x, period, 30_000.0))) == []
