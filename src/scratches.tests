@@ -1,6 +1,6 @@
 import ./bands as separation
 import ./stylus { Height }
-import ./surfaces { added, groove, ground, scallop, surface, wave }
+import ./surfaces { Damage, added, drawn_part, groove, ground, scallop, surface, wave }
 
 fn places(heights: [Height]) -> List<Size> {
   find(separation.separate(heights, 800), Layout.new(heights.size, 800)).map(found => found.sample)
@@ -30,6 +30,11 @@ test "a ragged scratch on a ground surface counts once" {
 test "a scratch with a wide, flat floor is found" {
   gouged = surface(5600, x => turned(x) - (if x.is_near(2500.0, 150.0) { 20_000.0 } else { 0.0 }))
   expect places(gouged) is [place] and 2350 <= place <= 2650
+}
+
+test "a lone scratch is found once, whatever its width and place" {
+  part = drawn_part(each(0..60), each(Damage.scratch, Damage.gouge))
+  expect places(part.heights) is [place] and F64(place).is_near(part.at, part.half_width)
 }
 
 test "regular valleys aren't scratches, however deep or narrow" {
