@@ -24,38 +24,48 @@ pub fn find(bands: Bands, layout: Layout) -> List<Scratch> {
   threshold = max(-usual_low * times_usual_depth, min_depth)
 
   // A valley lasts until it's back up among the usual ones, so a ragged floor counts only once.
-  valley_floors(heights, layout.head, layout.reliable_end(), rim: min(usual_low, 0))
-    .filter(sample => -heights[sample] > threshold)
-    .filter(sample => is_cut_into_surface(bands, sample, layout.per_length))
-    .map(sample => Scratch { sample, depth: -heights[sample] })
+  valleys(heights, layout.head, layout.reliable_end(), rim: min(usual_low, 0))
+    .filter(valley => -heights[valley.floor] > threshold)
+    .filter(valley => is_cut_into_surface(bands, valley, layout.per_length))
+    .map(valley => Scratch { sample: valley.floor, depth: -heights[valley.floor] })
 }
 
-// Returns the lowest sample of each run in `first..end` that's below `rim`.
-fn valley_floors(heights: [Nanometers], first: Size, end: Size, rim: Nanometers) -> List<Size> {
-  claim every floor in result { first <= floor < end }
+// A valley's first, lowest and last samples.
+data Valley { left: Size, floor: Size, right: Size }
 
-  var floors = List<Size>()
+// Returns each run in `first..end` that's below `rim`.
+fn valleys(heights: [Nanometers], first: Size, end: Size, rim: Nanometers) -> List<Valley> {
+  claim every valley in result { first <= valley.floor < end }
+
+  var found = List<Valley>()
   for sample in first..end {
     if heights[sample] >= rim { continue }
 
     if sample == first or heights[sample - 1] >= rim {
-      floors.push(sample)
-    } else if heights[sample] < heights[floors[floors.size - 1]] {
-      floors[floors.size - 1] = sample
+      found.push(Valley { left: sample, floor: sample, right: sample })
+    } else {
+      edit valley = found[found.size - 1]
+      valley.right = sample
+      if heights[sample] < heights[valley.floor] { valley.floor = sample }
     }
   }
 
-  floors
+  found
 }
 
 // A burr or a shoulder lifts the mean line, which makes the sound metal beside it look like a
 // valley. A real one has at least half of its depth in the unfiltered surface too, on both sides.
-fn is_cut_into_surface(bands: Bands, sample: Size, per_length: Size) -> Bool {
-  [-1, 1].all(side => {
-    beside = List.filled_by(level_samples, i => {
-      bands.leveled_height(sample + side * (i + 1) * per_length / (4 * level_samples))
-    })
-
-    2 * (median(beside) - bands.leveled_height(sample)) >= -bands.roughness[sample]
+// A wide one may not rise until its edge, but there it rises by all of its depth.
+fn is_cut_into_surface(bands: Bands, valley: Valley, per_length: Size) -> Bool {
+  (bottom, depth) = (bands.leveled_height(valley.floor), -bands.roughness[valley.floor])
+  [(valley.left, -1), (valley.right, 1)].all(((edge, side)) => {
+    2 * (level_beside(bands, valley.floor, side, per_length) - bottom) >= depth
+      or level_beside(bands, edge, side, per_length) - bottom >= depth
   })
+}
+
+fn level_beside(bands: Bands, sample: Size, side: Int, per_length: Size) -> Nanometers {
+  median(List.filled_by(level_samples, i => {
+    bands.leveled_height(sample + side * (i + 1) * per_length / (4 * level_samples))
+  }))
 }
