@@ -76,3 +76,7 @@ test "the leftover samples are searched, and the unreliable ends aren't" {
 test "a scratch is found in a single sampling length" {
   expect places(surface(1600, x => turned(x) + groove(x, 700.0, 15.0, 9000.0))) == [700]
 }
+
+test "a scratch is found in the very middle of a single sampling length" {
+  expect places(surface(1600, x => turned(x) + groove(x, 800.0, 15.0, 20_000.0))) == [800]
+}
