@@ -1,6 +1,6 @@
 import ./bands as separation
 import ./stylus { Height }
-import ./surfaces { Damage, added, drawn_part, groove, ground, scallop, surface, wave }
+import ./surfaces { Damage, Form, added, drawn_part, groove, ground, scallop, surface, wave }
 
 fn places(heights: [Height]) -> List<Size> {
   find(separation.separate(heights, 800), Layout.new(heights.size, 800)).map(found => found.sample)
@@ -79,4 +79,10 @@ test "a scratch is found in a single sampling length" {
 
 test "a scratch is found in the very middle of a single sampling length" {
   expect places(surface(1600, x => turned(x) + groove(x, 800.0, 15.0, 20_000.0))) == [800]
+}
+
+test "a scratch is found wherever it is in a single sampling length" {
+  (form, at) = (each(Form.all), 420.0 + 8.0 * F64(each(0..96)))
+  heights = surface(1600, x => form.height(x, 90.0) + groove(x, at, 20.0, 15_000.0))
+  expect places(heights) is [place] and F64(place).is_near(at, 5.0)
 }
