@@ -20,7 +20,9 @@ pub fn find(bands: Bands, layout: Layout) -> List<Scratch> {
   require layout.lengths >= 1
 
   heights = bands.roughness
-  (usual_low, _) = usual_extremes(heights[layout.head..layout.reliable_end()], layout.per_length)
+  var reliable = copy heights[layout.head..layout.reliable_end()]
+  if layout.lengths == 1 { fill_in_flanks(edit reliable, layout.per_length / 4) }
+  (usual_low, _) = usual_extremes(reliable, layout.per_length)
   threshold = max(-usual_low * times_usual_depth, min_depth)
 
   // A valley lasts until it's back up among the usual ones, so a ragged floor counts only once.
@@ -28,6 +30,17 @@ pub fn find(bands: Bands, layout: Layout) -> List<Scratch> {
     .filter(valley => -heights[valley.floor] > threshold)
     .filter(valley => is_cut_into_surface(bands, valley, layout.per_length))
     .map(valley => Scratch { sample: valley.floor, depth: -heights[valley.floor] })
+}
+
+// Fills in the deepest valley but for its floor, if it's narrow. Otherwise a lone scratch in the
+// middle of a single sampling length would be the usual valley of both its halves.
+fn fill_in_flanks(edit heights: [Nanometers], max_width: Size) {
+  deepest =
+    valleys(heights, 0, heights.size, rim: 0).min_by(valley => heights[valley.floor]) else return
+  if deepest.right - deepest.left >= max_width { return }
+
+  heights[deepest.left..deepest.floor].fill(0)
+  heights[deepest.floor + 1..deepest.right + 1].fill(0)
 }
 
 // A valley's first, lowest and last samples.
