@@ -31,6 +31,12 @@ test "a scratch doesn't get twice the true feed blamed" {
   expect Inspection.new(trace, job(0.1), :usual).pattern?.is_from_feed == true
 }
 
+test "grooves that are nearly a cutoff apart are marks, and not scratches too" {
+  trace = trace_of(5600, x => groove((x + 500.0).floor_mod(780.0), 20.0, 10.0, 9000.0))
+  found = Inspection.new(trace, job(0.2), :usual)
+  expect found.pattern is not none and found.scratches == []
+}
+
 test "spacing is in real lengths, whatever the step" {
   trace = Trace { ..trace_of(20_000, x => wave(x, 500.0, 900.0)), step: 254.0 }
   expect Inspection.new(trace, job(0.127), :usual).pattern is some(pattern)
