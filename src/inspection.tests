@@ -1,6 +1,6 @@
 import ./demo
 import ./stylus { Height }
-import ./surfaces { groove, scallop, trace_of, wave }
+import ./surfaces { Form, groove, scallop, trace_of, wave }
 
 fn job(feed: Feed, limit: Limit = 1.6) -> Job { Job { feed, limit, tolerance: 5 } }
 
@@ -34,6 +34,13 @@ test "a scratch doesn't get twice the true feed blamed" {
 test "grooves that are nearly a cutoff apart are marks, and not scratches too" {
   trace = trace_of(5600, x => groove((x + 500.0).floor_mod(780.0), 20.0, 10.0, 9000.0))
   found = Inspection.new(trace, job(0.2), :usual)
+  expect found.pattern is not none and found.scratches == []
+}
+
+test "regular marks are never scratches, at any spacing that's reported" {
+  (form, period) = (each(Form.all), each(60.0, 390.0, 450.0, 620.0, 700.0, 780.0))
+  phase = period * F64(each(0..6)) / 6.0
+  found = Inspection.new(trace_of(5600, x => form.height(x + phase, period)), job(0.2), :usual)
   expect found.pattern is not none and found.scratches == []
 }
 
