@@ -66,7 +66,8 @@ pub fn Inspection.new(take trace: Trace, job: Job, cutoff: Cutoff) -> Inspection
   measurement = roughness.measure(separated.roughness, layout, job.limit.units)
   is_measured = measurement is :measured(_)
   pattern = if is_measured { find_pattern(separated, layout, trace.step, job) } else { none }
-  found = if is_measured { scratches.find(separated, layout) } else { [] }
+  per_mark = pattern.map(repeating => nearest(F64(repeating.spacing) / trace.step))
+  found = if is_measured { scratches.find(separated, layout, per_mark) } else { [] }
   Inspection {
     trace,
     job,

@@ -50,7 +50,7 @@ fn regular_period(values: [F64], bands: Bands, layout: Layout) -> F64? {
 
 // One deep scratch can hold more energy than all of the marks, so this cuts it off.
 fn without_outliers(heights: [Nanometers], per_length: Size) -> List<F64> {
-  (low, high) = usual_extremes(heights, per_length)
+  (low, high) = usual_extremes(heights, per_length / 2)
   clipped = heights.map(height => F64(min(max(height, low), high)))
   mean = math.sum(clipped) / F64(clipped.size)
   clipped.map(value => value - mean)

@@ -93,14 +93,13 @@ pub fn extremes(heights: [Nanometers]) -> (Nanometers, Nanometers) {
   (low, high)
 }
 
-// Returns the lowest and highest points of a typical half of a sampling length. A few scratches or
-// burrs don't move them.
-pub fn usual_extremes(heights: [Nanometers], per_length: Size) -> (Nanometers, Nanometers) {
-  require heights.size >= per_length >= 2
+// Returns the lowest and highest points of a typical stretch of this many samples. A few scratches
+// or burrs don't move them.
+pub fn usual_extremes(heights: [Nanometers], stretch: Size) -> (Nanometers, Nanometers) {
+  require heights.size >= stretch >= 1
 
-  half = per_length / 2
-  halves = heights[..heights.size / half * half].chunks(half).map(part => extremes(part))
-  (-median(halves.map(((low, _)) => -low)), median(halves.map(((_, high)) => high)))
+  parts = heights[..heights.size / stretch * stretch].chunks(stretch).map(part => extremes(part))
+  (-median(parts.map(((low, _)) => -low)), median(parts.map(((_, high)) => high)))
 }
 
 // Of two values in the middle, this is the lower.

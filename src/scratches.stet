@@ -15,14 +15,17 @@ const level_samples = 50
 // `sample` is the deepest point, and `depth` is how far that is below the mean line.
 pub data Scratch { sample: Size, depth: Nanometers }
 
-// Returns the scratches between the unreliable ends, from left to right.
-pub fn find(bands: Bands, layout: Layout) -> List<Scratch> {
+// Returns the scratches between the unreliable ends, from left to right. `per_mark` is the number
+// of samples in a mark, if the surface has any.
+pub fn find(bands: Bands, layout: Layout, per_mark: Size? = none) -> List<Scratch> {
   require layout.lengths >= 1
 
   heights = bands.roughness
   var reliable = copy heights[layout.head..layout.reliable_end()]
   if layout.lengths == 1 { fill_in_flanks(edit reliable, layout.per_length / 4) }
-  (usual_low, _) = usual_extremes(reliable, layout.per_length)
+
+  // Each stretch has to hold a whole mark, or the marks' own valleys wouldn't be the usual ones.
+  (usual_low, _) = usual_extremes(reliable, max(layout.per_length / 2, per_mark else 0))
   threshold = max(-usual_low * times_usual_depth, min_depth)
 
   // A valley lasts until it's back up among the usual ones, so a ragged floor counts only once.
