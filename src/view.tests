@@ -213,6 +213,17 @@ test "the cursors count marks in turns of the feed" {
   expect screen(app, "mm m").contains("0.4000 mm apart = 2.00 turns  A at 0.6700 mm")
 }
 
+test "the cursors count grooves in whole turns, though the land between them is flat" {
+  grooves = surfaces.surface(5600, x => surfaces.groove(x.floor_mod(200.0), 20.0, 15.0, 5000.0))
+  app = app_for(Trace {
+    step: 1000.0,
+    heights: surfaces.added(grooves, ground(5600, 1, 2.0, 50.0)),
+  })
+
+  expect screen(app).contains("= 1.00 turns")
+    and screen(app, "m".repeat(9)).contains("= 10.00 turns")
+}
+
 test "the ticks of the feed meet the marks only if the feed is right" {
   expect screen(app_for(demo.shaft()), "+++mm")
     .contains("A         ╵         ╵         B         ╵")
