@@ -124,6 +124,16 @@ test "each mark has its crest" {
   expect marks_in(surface(5400, x => scallop(x - 50.0, 200.0, 6000.0)))?.crests.last() == 4850
 }
 
+test "n marks along is n periods along, whatever their form" {
+  part = drawn_part(each(0..100), :undamaged)
+  marks = marks_in(part.heights) else panic("no marks")
+  for i, sample in marks.crests {
+    expect (F64(sample - marks.crests[0]) / part.period).is_near(F64(i), 0.2)
+  }
+
+  expect F64(marks.crests.size).is_near(F64(part.heights.size - 800) / part.period, 2.0)
+}
+
 test "the tolerance includes its edges and nothing more" {
   expect matches_feed(each(190_000, 200_000, 210_000), 200_000, 50)
   expect not matches_feed(each(189_999, 210_001, 100_000, 400_000), 200_000, 50)
