@@ -36,7 +36,7 @@ pub fn App.new(take name: Text, take found: Inspection) -> App {
 
 // The cursors start on two neighboring marks, or else at the two ends of the trace.
 fn first_cursors(found: Inspection) -> Cursors {
-  if found.pattern is some(pattern) and pattern.crests is [a, b, ..] { return Cursors { a, b } }
+  if found.pattern is some(pattern) and pattern.stops is [a, b, ..] { return Cursors { a, b } }
   Cursors { a: 0, b: found.trace.heights.size - 1 }
 }
 
@@ -87,7 +87,7 @@ fn App.destination(self, move: Move, room: Room) -> Size? {
   match move {
     :column(direction) =>
       (from + direction.sign * @window(room).samples_in(dots_per_column)).clamp(0, last)
-    :mark(direction) => next_stop((try @inspection.pattern).crests, from, direction is :forward)
+    :mark(direction) => next_stop((try @inspection.pattern).stops, from, direction is :forward)
     :scratch(direction) =>
       next_stop(@inspection.scratches.map(scratch => scratch.sample), from, direction is :forward)
     :end(direction) => if direction is :forward { last } else { 0 }

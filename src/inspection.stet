@@ -15,7 +15,7 @@ pub type Tolerance = Percent where 0 <= it < 100, "must be at least 0, and under
 // What the machinist knows: the tool's advance per turn, and the highest Ra on the drawing.
 pub data Job { feed: Feed, limit: Limit, tolerance: Tolerance }
 
-pub data Pattern { spacing: Nanometers, is_from_feed: Bool, crests: List<Size> }
+pub data Pattern { spacing: Nanometers, is_from_feed: Bool, stops: List<Size> }
 
 pub type Inspection {
   pub readonly trace: Trace,
@@ -49,7 +49,7 @@ pub type Inspection {
     @layout.head <= scratch.sample < @layout.total - @layout.tail
   }
   claim if @pattern is some(found) {
-    every crest in found.crests { @layout.head <= crest < @layout.total - @layout.tail }
+    every stop in found.stops { @layout.head <= stop < @layout.total - @layout.tail }
   }
   // Marks are put down to the feed just when their spacing is within tolerance of it.
   claim if @pattern is some(found) {
@@ -84,7 +84,7 @@ fn find_pattern(separated: Bands, layout: Layout, step: F64, job: Job) -> Patter
   found = try marks.find(separated, layout)
   spacing = nearest(found.period * step)
   is_from_feed = marks.matches_feed(spacing, job.feed.units, job.tolerance.units)
-  Pattern { spacing, is_from_feed, crests: found.crests }
+  Pattern { spacing, is_from_feed, stops: found.stops }
 }
 
 // Returns a band's highest point less its lowest, which is Wt for waviness and Rt for roughness.

@@ -93,7 +93,7 @@ test "findings lie between the unreliable ends" (motif: List<Height>, lone: Heig
   heights[25] = lone
   found = Inspection.new(Trace { step: 40_000.0, heights }, job(0.2), :usual)
   expect found.measurement is :measured(_)
-  for sample in found.scratches.map(scratch => scratch.sample) + (found.pattern?.crests else []) {
+  for sample in found.scratches.map(scratch => scratch.sample) + (found.pattern?.stops else []) {
     expect 10 <= sample < heights.size - 10
   }
 }

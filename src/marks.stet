@@ -23,8 +23,8 @@ const compared_marks = 3
 // Neighbors are unlike if their likeness is under this share of that of marks further apart.
 const unlike_share = 0.4
 
-// `period` is in samples. `crests` has the highest sample of each mark, from left to right.
-pub data Marks { period: F64, crests: List<Size> }
+// `period` is in samples. `stops` has the same point of each mark, from left to right.
+pub data Marks { period: F64, stops: List<Size> }
 
 // Returns none if nothing repeats, as on a ground surface.
 pub fn find(bands: Bands, layout: Layout) -> Marks? {
@@ -36,7 +36,7 @@ pub fn find(bands: Bands, layout: Layout) -> Marks? {
   // A patch of marks on a smooth part looks like damage, so everything is searched first.
   period = try (regular_period(values, bands, layout)
     else regular_period(without_damage(values, used, layout.per_length), bands, layout))
-  Marks { period, crests: crests(bands.roughness, layout.head, layout.reliable_end(), period) }
+  Marks { period, stops: stops(bands.roughness, layout.head, layout.reliable_end(), period) }
 }
 
 fn regular_period(values: [F64], bands: Bands, layout: Layout) -> F64? {
@@ -181,6 +181,19 @@ fn regularity(values: [F64], period: F64) -> F64 {
 
 // A random surface can look regular for a few repeats, so fewer repeats need to be more alike.
 fn needed_regularity(repeats: F64) -> F64 { max(1.6 / repeats.sqrt(), 0.35) }
+
+// The land between two grooves is flat, so its highest point could be anywhere. This takes the
+// marks' floors in place of their crests, if those are far more evenly spaced.
+fn stops(heights: [Nanometers], first: Size, end: Size, period: F64) -> List<Size> {
+  tops = crests(heights, first, end, period)
+  floors = crests(heights.map(height => -height), first, end, period)
+  if 2.0 * unevenness(floors, period) < unevenness(tops, period) { floors } else { tops }
+}
+
+// Returns how far the gaps between these samples are from the period, in total.
+fn unevenness(samples: [Size], period: F64) -> F64 {
+  math.sum(List.filled_by(samples.size - 1, i => (F64(samples[i + 1] - samples[i]) - period).abs()))
+}
 
 // Each crest is looked for about a period after the last one, so this follows marks that drift.
 fn crests(heights: [Nanometers], first: Size, end: Size, period: F64) -> List<Size> {

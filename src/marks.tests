@@ -118,20 +118,20 @@ test "the spacing comes from the complete lengths alone" {
 
 test "each mark has its crest" {
   marks = marks_in(surface(4800, x => scallop(x - 50.0, 200.0, 6000.0))) else panic("no marks")
-  expect marks.crests == List.filled_by(20, i => 450 + 200 * i)
+  expect marks.stops == List.filled_by(20, i => 450 + 200 * i)
 
   // The marks in an incomplete length can be jumped to as well.
-  expect marks_in(surface(5400, x => scallop(x - 50.0, 200.0, 6000.0)))?.crests.last() == 4850
+  expect marks_in(surface(5400, x => scallop(x - 50.0, 200.0, 6000.0)))?.stops.last() == 4850
 }
 
 test "n marks along is n periods along, whatever their form" {
   part = drawn_part(each(0..100), :undamaged)
   marks = marks_in(part.heights) else panic("no marks")
-  for i, sample in marks.crests {
-    expect (F64(sample - marks.crests[0]) / part.period).is_near(F64(i), 0.2)
+  for i, sample in marks.stops {
+    expect (F64(sample - marks.stops[0]) / part.period).is_near(F64(i), 0.2)
   }
 
-  expect F64(marks.crests.size).is_near(F64(part.heights.size - 800) / part.period, 2.0)
+  expect F64(marks.stops.size).is_near(F64(part.heights.size - 800) / part.period, 2.0)
 }
 
 test "the tolerance includes its edges and nothing more" {
