@@ -124,6 +124,11 @@ test "a short screen has the selected band, its rulers and then the verdict" {
   expect lines[5].starts_with("╵0 mm") and lines[6].contains("TOO ROUGH")
 }
 
+test "a short screen doesn't pass the rough shaft without its caution" {
+  shown = screen(app_for(demo.shaft()), "ccc", (80, 7))
+  expect shown.contains("Ra may read low") or not shown.contains("WITHIN LIMIT")
+}
+
 test "panning moves the positions" {
   app = app_for(demo.shaft())
   expect screen(app, "+++[[[[[[[[").contains("╵0 mm")
