@@ -129,6 +129,15 @@ test "a short screen doesn't pass the rough shaft without its caution" {
   expect shown.contains("Ra may read low") or not shown.contains("WITHIN LIMIT")
 }
 
+test "any screen that shows a verdict shows all of its cautions" {
+  size = (each(21, 40, 80), each(1..=24))
+  app = app_for(trace_of(2000, _ => 0.0), feed: 0.5)
+  shown = screen(app, "", size).words().list().join(" ")
+  expect shown.contains("WITHIN") or size.1 < 24
+  expect not shown.contains("WITHIN")
+    or (shown.contains("Ra may read low.") and shown.contains("5 sampling lengths."))
+}
+
 test "panning moves the positions" {
   app = app_for(demo.shaft())
   expect screen(app, "+++[[[[[[[[").contains("╵0 mm")
