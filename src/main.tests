@@ -120,7 +120,8 @@ test "the screen agrees with a plain measurement of the file" (seed: u16) {
 
   // Rounding moves a height by up to half a nanometer in the roughness band, and by twice that in
   // the waviness band. A range has two heights, and Ra and Rz are then rounded up.
-  expect agrees(shown, "  Ra ", figures.ra, -0.5, 1.5)
+  (_, some(finish)) = shown.cut_text("Finish") else panic("there's no verdict")
+  expect agrees(finish, "  Ra ", figures.ra, -0.5, 1.5)
     and agrees(shown, "Rz ", figures.rz, -1.0, 2.0)
   expect agrees(shown, "Rt ", figures.rt, -1.0, 1.0) and agrees(shown, "Wt ", figures.wt, -2.0, 2.0)
   if figures.ra > 1.2005 {

@@ -21,23 +21,24 @@ pub fn settings(found: Inspection) -> Text {
 
 spec fn says(line: Line, words: Str) -> Bool { line.size == 3 and line[1].text == words }
 
-// The most important line comes first, since a small screen loses the last ones.
+// A small screen loses the last lines, so the cautions come before the verdict that they qualify.
 pub fn findings(found: Inspection) -> List<Line> {
   // The verdict is put into the right words, and so is the cause of the marks.
-  claim result.size >= 2 and match found.measurement {
-    :measured(finish) =>
-      says(result[0], if finish.ra <= found.job.limit.units { "WITHIN LIMIT" } else { "TOO ROUGH" })
-    else => says(result[0], "NOT MEASURED")
+  spec at = found.cautions().size
+  claim result.size >= at + 2 and match found.measurement {
+    :measured(finish) => says(
+      result[at],
+      if finish.ra <= found.job.limit.units { "WITHIN LIMIT" } else { "TOO ROUGH" },
+    )
+    else => says(result[at], "NOT MEASURED")
   }
 
   claim result.last() is some(last)
     and says(last, "FROM THE FEED") == (found.pattern is some(pattern) and pattern.is_from_feed)
 
-  var lines: List<Line> = [verdict(found)]
-  for caution in found.cautions() {
-    lines.push(line("Caution", caution_text(found, caution), Style { color: :yellow }))
-  }
-
+  var lines = found.cautions()
+    .map(caution => line("Caution", caution_text(found, caution), Style { color: :yellow }))
+  lines.push(verdict(found))
   lines.push(line("Samples", sample_counts(found)))
   if found.measurement is :measured(_) { lines.push(marks_line(found)) }
   lines
