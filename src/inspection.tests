@@ -73,6 +73,13 @@ test "weak measurements come with a caution" {
   expect Inspection.new(demo.shaft(), job(0.003), :usual).cautions() == [:coarse_for_feed]
 }
 
+test "a part that passes only because its marks are too wide for the cutoff has a caution" {
+  trace = trace_of(16_000, x => wave(x, 700.0, 3000.0))
+  expect Inspection.new(trace, job(0.2), :coarse).measurement is :measured(proper)
+    and not proper.is_within_limit
+  expect Inspection.new(trace, job(0.2), :usual).cautions() != []
+}
+
 test "a caution starts just past its threshold" {
   flat = trace_of(4800, _ => 0.0)
   expect Inspection.new(flat, job(each(0.004, 0.4)), :usual).cautions() == []
