@@ -80,6 +80,18 @@ test "a part that passes only because its marks are too wide for the cutoff has 
   expect Inspection.new(trace, job(0.2), :usual).cautions() != []
 }
 
+test "wherever the filter takes a tenth off the marks that it found, there's a caution" {
+  (cutoff, period) = (each(Cutoff.all), 5.0 + 10.0 * F64(each(2..20)))
+  step = F64(cutoff.length) / 200.0
+  trace = Trace { ..trace_of(2400, x => wave(x, period, 10_000.0)), step }
+  found = Inspection.new(trace, job(Millimeters.units(cutoff.length / 8)), cutoff)
+  :measured(finish) = found.measurement else panic("it wasn't measured")
+
+  // The whole wave's Ra is 6366 nm.
+  expect finish.ra > 5730 or found.cautions() != []
+  expect finish.ra < 6100 or found.cautions() == []
+}
+
 test "a caution starts just past its threshold" {
   flat = trace_of(4800, _ => 0.0)
   expect Inspection.new(flat, job(each(0.004, 0.4)), :usual).cautions() == []
