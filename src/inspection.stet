@@ -100,7 +100,7 @@ pub fn Inspection.total_height(self, band: Band) -> Nanometers? {
 }
 
 // A reason to trust the figures less.
-pub type Caution = short_cutoff | coarse_for_feed | few_lengths
+pub type Caution = short_cutoff | wide_marks | coarse_for_feed | few_lengths
 
 pub const standard_lengths = 5
 
@@ -110,6 +110,8 @@ pub fn Inspection.cautions(self) -> List<Caution> {
 
   Caution.all.filter(caution => match caution {
     :short_cutoff => @job.feed.units > @cutoff.max_feed
+    :wide_marks =>
+      @pattern is some(found) and not found.is_from_feed and found.spacing > @cutoff.max_feed
     :coarse_for_feed => @job.feed.units < @trace.distance(marks.min_samples_per_mark)
     :few_lengths => @layout.lengths < standard_lengths
   })

@@ -105,6 +105,7 @@ fn verdict(found: Inspection) -> Line {
 fn caution_text(found: Inspection, caution: Caution) -> Text {
   match caution {
     :short_cutoff => "The cutoff is too short for this feed, so Ra may read low."
+    :wide_marks => "The cutoff is too short for these marks, so Ra may read low."
     :coarse_for_feed => "The samples are too far apart to show marks at this feed."
     :few_lengths => {
       lengths = found.layout.lengths
