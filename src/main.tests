@@ -164,7 +164,7 @@ test "a bad file is refused with its line" {
 
 test "a rough shaft that's written in mm gets no verdict" {
   run_as_written()
-  heading = each("x (millimeters),z (millimeters)", "Xmm,Zmm")
+  heading = each("x (millimeters),z (millimeters)", "Xmm,Zmm", "# x_mm,z_mm")
   rows = List.filled_by(480, i => "{i}e-2,{["0.001611", "-0.001611"][i % 2]}\n").join("")
   Fs.files["part.csv"] = concat([heading, "\n", rows])
   Env.arguments = words("part.csv --feed 0.2 --limit 1.2")
