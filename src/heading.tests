@@ -1,3 +1,5 @@
+import ./stylus
+
 // The ways that a column's name and its unit are put together.
 const forms: List<Text> = [
   "N (U)",
@@ -88,4 +90,32 @@ test "ordinary words aren't units" {
     "x, z (um) filtered",
   )
   expect has_usable_units(heading, true)
+}
+
+fn loads(top: Str) -> Bool {
+  _ = stylus.parse("{top}\n0,1\n1,2", none) catch _ { return false }
+  true
+}
+
+test "units in the comments above a trace have to be mm and µm too" {
+  (form, gap, below) = (each(forms), each(",", " ", "\n# "), each("", "\nx,z", "\n# shaft 7"))
+  for unit in millimeters + microns + others.filter(other => other.bytes.is_ascii()) {
+    top = "# " + column(form, "X", "mm") + gap + column(form, "Z", unit) + below
+    expect (top, loads(top)) == (top, microns.has(unit))
+  }
+}
+
+test "remarks and settings aren't taken for the columns' units" {
+  remark = each(
+    "# In for rework (2026/10/10), measured in the shop",
+    "# feed 0.2 mm/turn, cutoff 0.8mm, 1 inch shaft",
+    "# feed_mm=0.2; tip (um): 2",
+    "# 外径",
+  )
+  expect loads(remark + each("", "\nx,z", "\n# x_mm,z_um"))
+}
+
+test "units beside the numbers overrule the comments above them" {
+  expect not loads("# drawing is in inches")
+  expect loads("# drawing is in inches\n" + each("x (mm),z (um)", "x,z (um)", "# x_mm,z_um"))
 }
