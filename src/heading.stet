@@ -26,6 +26,7 @@ const column_names = "position pos distance dist length height depth profile rou
 const scales = "10 0. 1e"
 
 const between_columns = ascii_set(",;\t")
+const digits = ascii_set("0123456789")
 const non_letters = ascii_set_where(c => c is not 'a'..='z')
 
 // Returns whether the columns under this heading can be read as mm and µm, or as µm alone.
@@ -37,11 +38,46 @@ pub fn has_usable_units(heading: Str, has_positions: Bool) -> Bool {
     .map(column => units_by_word(column))
     .filter(words => not words.is_empty())
   named = columns.flat_map(words => words.filter_map(unit => unit))
-  expected: List<Unit> = if has_positions { [:millimeter, :micron] } else { [:micron] }
-  if named == expected { return true }
+  if named == expected_units(has_positions) { return true }
   if may_hide_unit(plain, named.size) { return false }
 
   named.is_empty() or (named == [:micron] and not has_unit_on_positions(columns))
+}
+
+fn expected_units(has_positions: Bool) -> List<Unit> {
+  if has_positions { [:millimeter, :micron] } else { [:micron] }
+}
+
+// Returns whether the comments above the first sample let it be read as mm and µm. They're free
+// text, so only known units count, and a usable heading that names µm overrules them.
+pub fn are_comments_usable(comments: [Str], heading: Str?, has_positions: Bool) -> Bool {
+  if heading is some(text) and units_by_word(simplified(text)).any(unit => unit == :micron) {
+    return true
+  }
+
+  by_comment = comments.map(comment => units_in_comment(comment))
+  named = by_comment.flat_map(units => units)
+  expected = expected_units(has_positions)
+
+  // The last comment may be the heading itself.
+  named.is_empty() or named == [:micron] or named == expected or by_comment.last() == expected
+}
+
+// A unit beside a number belongs to a setting, as in "feed 0.2 mm" or "feed (mm): 0.2".
+fn units_in_comment(comment: Str) -> List<Unit> {
+  var named = List<Unit>()
+  for clause in simplified(comment).replace(" in ", " ").split_in(between_columns) {
+    phrases = clause.split_in(digits).list()
+    for i, phrase in phrases {
+      words = units_by_word(phrase)
+      for j, word in words {
+        is_setting = (i > 0 and j == 0) or (i < phrases.size - 1 and j == words.size - 1)
+        if word is some(unit) and not is_setting { named.push(unit) }
+      }
+    }
+  }
+
+  named
 }
 
 // Returns the heading in lower case, with blanks between the parts of "LateralUm" or "heightum".

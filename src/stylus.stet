@@ -1,5 +1,5 @@
 // Reads a stylus trace from text.
-import ./heading { has_usable_units }
+import ./heading { are_comments_usable, has_usable_units }
 import ./units { Nanometers, nearest }
 
 // No stylus travels a meter up or down, or a kilometer along.
@@ -52,21 +52,29 @@ pub fn parse(text: Str, step: Step?) -> Trace {
 }
 
 fn read_samples(text: Str, has_positions: Bool) -> List<Sample> {
-  var samples = List<Sample>(), may_be_heading = true
+  var samples = List<Sample>(), comments = List<Str>(), titles: Str? = none
   for index, content in text.trim_prefix("\u{feff}").lines() {
-    if content.is_blank() or content.trim().starts_with("#") { continue }
+    if content.is_blank() { continue }
+    if content.trim().starts_with("#") {
+      if samples.is_empty() { comments.push(content.trim()) }
+      continue
+    }
 
     line = index + 1
     fields = content.split_in(separators).filter(field => not field.is_empty())
-    if may_be_heading and is_heading(fields) {
+    if samples.is_empty() and titles is none and is_heading(fields) {
       if not has_usable_units(content, has_positions) {
         fail BadTrace { problem: :wrong_units, line }
       }
+
+      titles = content
     } else {
       samples.push(read_sample(fields, line, has_positions))
     }
+  }
 
-    may_be_heading = false
+  if not are_comments_usable(comments, titles, has_positions) {
+    fail BadTrace { problem: :wrong_units, line: 1 }
   }
 
   samples
