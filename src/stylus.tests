@@ -54,6 +54,12 @@ test "a damaged line is refused and not skipped" {
   expect refusal("0,1\n1,1e300") == (:out_of_range, 2)
 }
 
+test "a first sample that the instrument lost isn't skipped as a heading" {
+  lost = each("NaN", "nan", "Inf", "infinity")
+  expect refusal("{lost}\n1\n2", 500.0) == (:not_numbers, 1)
+  expect refusal("{lost},{lost}\n0,1\n1,2") == (:not_numbers, 1)
+}
+
 test "a trace needs two samples" { expect refusal(each("", "x,z", "0,1")) == (:too_few, none) }
 
 test "positions have to rise evenly" {
