@@ -84,6 +84,7 @@ fn is_heading(fields: [Str]) -> Bool { fields.all(field => not starts_like_numbe
 
 fn starts_like_number(field: Str) -> Bool {
   field.bytes.first() is some('0'..='9' | '+' | '-' | '.')
+    or field.bytes.to_inf_or_nan() is not none
 }
 
 fn read_sample(fields: [Str], line: Int, has_positions: Bool) -> Sample {
