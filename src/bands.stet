@@ -15,6 +15,10 @@ pub table Band | title: Str {
 pub data Bands { shape: List<Nanometers>, waviness: List<Nanometers>, roughness: List<Nanometers> }
 
 pub fn Bands.heights(self, band: Band) -> [Nanometers] {
+  // The claim about Wt and Rt relies on this to give it the right band.
+  claim if band is :waviness { result == @waviness }
+  claim if band is :roughness { result == @roughness }
+
   match band {
     :shape => @shape
     :waviness => @waviness

@@ -48,6 +48,11 @@ claim before run_on_screen(app) {
   any cli.read<Options>(_, _, _, _, _) returned options { is_for(app.inspection, options) }
 }
 
+// If a file was read, it starts with that trace.
+claim before run_on_screen(app) {
+  every stylus.parse returned trace { identical(trace, app.inspection.trace) }
+}
+
 spec fn is_for(found: Inspection, options: Options) -> Bool {
   found.job.feed == options.feed
     and found.job.limit == options.limit
