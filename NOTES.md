@@ -6,9 +6,9 @@
 - **Is "shape" more than tilt?** It's taken as the best straight line, so a bow shows up mostly as waviness. Some of it stays in the roughness: a trace over a 25 mm radius reads at least Ra 0.42 µm, however smooth it is, and hides shallow scratches. Fitting an arc would remove that.
 - **Should the tilt be fitted without the unreliable ends?** It's fitted to the whole trace. If the stylus is 0.2 mm down a chamfer for the first 0.1 mm, a straight part shows Wt 20 µm. Ra hardly moves.
 - **What does a trace file look like?** The spec doesn't say, so it's text in mm and µm.
-- **Should a file have to state its units?** Today it needn't, so rule 3 rests on the file being in mm and µm. Heights in mm read a thousand times too smooth if the file doesn't name its units. Requiring a heading or a `--units` option would close that, but would refuse files that load today.
+- **Should a file have to state its units?** Today it needn't, so rule 3 rests on the file being in mm and µm. Heights in mm read a thousand times too smooth if the file doesn't name their unit. Requiring a heading or a `--units` option would close that, but would refuse files that load today.
 - **Should a cutoff that's too short withhold the verdict?** Today it only adds a caution, so pressing `c` can turn TOO ROUGH into WITHIN LIMIT.
-- **When do scratches stop being "isolated"?** Once they're in more than half of the half lengths, as six in 4 mm can be, they're the usual valleys, and none is reported. A depth that the user sets would find them.
+- **When do scratches stop being "isolated"?** Once they're in more than half of the half lengths, as six in 4 mm can be, or three that each lie across two, they're the usual valleys, and none is reported. A depth that the user sets would find them.
 - **Should coarse traces be refused?** Marks finer than two samples look like wider ones: 10.5 µm marks, sampled every 10 µm, are blamed on a 0.21 mm feed. The file can't show that, so only a limit on the step would help.
 - **Should coarsely rounded positions load?** A step of 0.125 µm that's written to 0.1 µm is refused as uneven, since it looks just like lost samples. Its heights load with `--step`.
 
