@@ -173,6 +173,27 @@ test "a rough shaft that's written in mm gets no verdict" {
   expect Log.lines.any(line => line.contains("line 1: the heading has to give"))
 }
 
+// Saves part.csv, with a sample every µm. `height` takes a position in mm.
+fn save_part(top: Str, height: fn(F64) -> F64, count: Size = 5601) {
+  rows = List.filled_by(count, i => "{i}e-3,{height(F64(i) / 1000.0).to_fixed(7)}\n")
+  Fs.files["part.csv"] = concat([top, "\n", rows.join("")])
+}
+
+const part_job = "part.csv --feed 0.2 --limit 1.6"
+
+// Whether the command ends as it does for a bad file, with these words in its message.
+fn is_refused(command: Str, message: Str) -> Bool {
+  Env.arguments = words(command)
+  Stdin.after(1s, "q")
+  main() == 1 and Stdout.out.is_empty() and Log.lines.any(line => line.contains(message))
+}
+
+test "a rough shaft in mm gets no verdict if its file doesn't give the heights' unit" {
+  run_as_written()
+  save_part(each("", "x,z", "# z1_mm", "# tip 2 um"), x => wave(x, 0.2, 0.003))
+  expect is_refused(part_job, "--um")
+}
+
 test "Ctrl-C isn't a success" {
   run_as_written()
   Env.arguments = words(demo_job)
