@@ -119,3 +119,81 @@ test "units beside the numbers overrule the comments above them" {
   expect not loads("# drawing is in inches")
   expect loads("# drawing is in inches\n" + each("x (mm),z (um)", "x,z (um)", "# x_mm,z_um"))
 }
+
+// Each of these gives µm as the unit of the heights, in a file that has positions too.
+const stating: List<Text> = [
+  "x (mm),z (um)",
+  "x,z (µm) filtered",
+  "x height_um",
+  "x, mm; z, um",
+  "Weg [mm] Höhe [µm]",
+  "position,Channel_1 (um)",
+  "# x_mm,z_um",
+  "# Weg (mm);Rauheit (µm)",
+  "# x,z (um)",
+  "# Heights are in microns.",
+  "# units: um",
+  "# shaft 7, tip 2 um, z in um",
+]
+
+// None of these does, though most of them mention µm.
+const silent: List<Text> = [
+  "x,z",
+  "x (um)",
+  "position/um",
+  "x,z,error (um)",
+  "x z tip=2um",
+  "# shaft 7",
+  "# z1_mm",
+  "# tip 2 um",
+  "# tip radius in um",
+  "# tip, um",
+  "# 先端 µm",
+  "# x (um), z",
+  "# Xum",
+  "# cutoff in mm, Ra in um",
+  "# z resolution in um",
+  "# z (0.1 um)",
+  "# z (um x 10)",
+  "# roughness (um): 1.6",
+  "# depth 2 um",
+  "# checked with a micrometer",
+  "# um, not sure",
+]
+
+fn is_comment(line: Str) -> Bool { line.starts_with("#") }
+
+test "a file loads just when the last line above its samples names µm for the heights" {
+  (last, gap) = (each(stating + silent), each("", "\n", "\n \t\n"))
+  expect (last, loads(last + gap)) == (last, stating.has(last))
+}
+
+test "no earlier line can name the heights' unit for the last one" {
+  (first, last) = (each(stating + silent), each(silent))
+  expect not loads("{first}\n{last}")
+}
+
+test "a remark above the line that names µm doesn't matter" {
+  expect loads("# shaft 7, tip 2 um\n\n" + each(stating))
+}
+
+test "a comment among the samples doesn't name their unit" {
+  expect not loads("-1,0\n" + each(stating.filter(line => is_comment(line))))
+}
+
+test "heights alone need their unit too" {
+  (top, is_stated) = each(
+    ("z (um)", true),
+    ("Höhe [µm]", true),
+    ("# z_um", true),
+    ("# heights in µm", true),
+    ("", false),
+    ("z", false),
+    ("step (um)", false),
+    ("z, error (um)", false),
+    ("# step in um", false),
+    ("# step 1 um", false),
+  )
+  read: stylus.Trace? = stylus.parse("{top}\n1\n2", 500.0) catch _ { none }
+  expect (top, read is not none) == (top, is_stated)
+}
