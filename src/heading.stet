@@ -1,5 +1,5 @@
 // Checks the units in a trace file's heading. Heights in mm that were read as µm would pass any
-// limit, so where a heading might name other units, it's refused.
+// limit, so µm has to be named, and where a heading might name other units, it's refused.
 
 type Unit = millimeter | micron | other
 
@@ -25,9 +25,15 @@ const column_names = "position pos distance dist length height depth profile rou
 // A power of ten would scale the numbers, as in "z (0.1 um)".
 const scales = "10 0. 1e"
 
+// What a unit can belong to. "heights" is read as "height s", so the "s" is among the fillers.
+const height_names = "z y h height depth profile roughness value amplitude deviation elevation"
+const setting_names = "tip step spacing pitch feed cutoff limit tolerance resolution ra rz"
+const fillers = "s in is are all unit units"
+
 const between_columns = ascii_set(",;\t")
 const digits = ascii_set("0123456789")
 const non_letters = ascii_set_where(c => c is not 'a'..='z')
+const between_words = non_letters.without("0123456789")
 
 // Returns whether the columns under this heading can be read as mm and µm, or as µm alone.
 pub fn has_usable_units(heading: Str, has_positions: Bool) -> Bool {
@@ -79,6 +85,66 @@ fn units_in_comment(comment: Str) -> List<Unit> {
 
   named
 }
+
+// Returns whether this heading or comment gives µm as the heights' own unit. It's not enough to
+// mention µm, as "# tip radius in um" and "x (um)" do.
+pub fn names_microns_for_heights(line: Str, has_positions: Bool) -> Bool {
+  columns = simplified(line)
+    .split_in(between_columns)
+    .map(column => telling_words(column))
+    .filter(words => not words.is_empty())
+
+  // A comment is free text, so it's only read by columns if it names the units of both.
+  has_columns = not line.starts_with("#") or units_in_comment(line) == [:millimeter, :micron]
+  has_microns_after_height(columns)
+    or is_microns_alone(columns.flat_map(words => words))
+    or (has_columns and has_microns_in_column(columns, has_positions))
+}
+
+fn telling_words(column: Str) -> List<Text> {
+  column.split_in(between_words)
+    .filter(word => not word.is_empty() and not fillers.words().has(word))
+    .map(word => "{word}")
+}
+
+// A number after the unit makes it a scale or a setting, as in "z (um/100)" or "depth (um): 2".
+fn has_microns_after_height(columns: [List<Text>]) -> Bool {
+  var is_after_height = false
+  for words in columns {
+    for i, word in words {
+      if is_after_height
+          and unit_of(word) == :micron
+          and not names_setting(words[..i])
+          and not words[i..].any(later => later[0].is_digit()) {
+        return true
+      }
+
+      is_after_height = height_names.words().has(word)
+    }
+  }
+
+  false
+}
+
+fn is_microns_alone(words: [Text]) -> Bool {
+  words is [word] and unit_of(word) == :micron and not word.starts_with("x")
+}
+
+// The heights' column may have any name but a setting's. If only blanks divide the columns, it
+// starts after the positions' unit.
+fn has_microns_in_column(columns: [List<Text>], has_positions: Bool) -> Bool {
+  own = match columns {
+    [first, ..] if not has_positions => first[..]
+    [_, second, ..] => second[..]
+    [both] => both[(both.find_where(word => unit_of(word) == :millimeter) else return false)..]
+    [] => return false
+  }
+
+  at = own.find_where(word => unit_of(word) == :micron) else return false
+  not names_setting(own[..at])
+}
+
+fn names_setting(words: [Text]) -> Bool { words.any(word => setting_names.words().has(word)) }
 
 // Returns the heading in lower case, with blanks between the parts of "LateralUm" or "heightum".
 fn simplified(heading: Str) -> Text {

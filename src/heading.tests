@@ -50,6 +50,13 @@ test "named units are accepted just when they're mm and then µm, however they'r
   expect wrong == []
 }
 
+test "a heading names µm for the heights, however it's written" {
+  (form, gap, unit) = (each(forms), each(",", " "), each(microns))
+  (x, z) = each(("X", "Z"), ("position", "height"))
+  expect names_microns_for_heights(column(form, x, "mm") + gap + column(form, z, unit), true)
+  expect names_microns_for_heights(column(form, z, unit), each(true, false))
+}
+
 test "the heights' unit is enough, if it's µm" {
   (form, (start, has_positions)) = (each(forms), each(("", false), ("x,", true), ("x ", true)))
   for unit in millimeters + microns + others {
@@ -92,8 +99,8 @@ test "ordinary words aren't units" {
   expect has_usable_units(heading, true)
 }
 
-fn loads(top: Str) -> Bool {
-  _ = stylus.parse("{top}\n0,1\n1,2", none) catch _ { return false }
+fn loads(top: Str, is_in_microns: Bool = false) -> Bool {
+  _ = stylus.parse("{top}\n0,1\n1,2", none, is_in_microns) catch _ { return false }
   true
 }
 
@@ -101,7 +108,8 @@ test "units in the comments above a trace have to be mm and µm too" {
   (form, gap, below) = (each(forms), each(",", " ", "\n# "), each("", "\nx,z", "\n# shaft 7"))
   for unit in millimeters + microns + others.filter(other => other.bytes.is_ascii()) {
     top = "# " + column(form, "X", "mm") + gap + column(form, "Z", unit) + below
-    expect (top, loads(top)) == (top, microns.has(unit))
+    expect (top, loads(top, is_in_microns: true)) == (top, microns.has(unit))
+    expect (top, loads(top)) == (top, microns.has(unit) and below == "")
   }
 }
 
@@ -112,11 +120,11 @@ test "remarks and settings aren't taken for the columns' units" {
     "# feed_mm=0.2; tip (um): 2",
     "# 外径",
   )
-  expect loads(remark + each("", "\nx,z", "\n# x_mm,z_um"))
+  expect loads(remark + each("", "\nx,z", "\n# x_mm,z_um"), is_in_microns: true)
 }
 
 test "units beside the numbers overrule the comments above them" {
-  expect not loads("# drawing is in inches")
+  expect not loads("# drawing is in inches", is_in_microns: true)
   expect loads("# drawing is in inches\n" + each("x (mm),z (um)", "x,z (um)", "# x_mm,z_um"))
 }
 
@@ -153,6 +161,7 @@ const silent: List<Text> = [
   "# Xum",
   "# cutoff in mm, Ra in um",
   "# z resolution in um",
+  "# Ra value in um",
   "# z (0.1 um)",
   "# z (um x 10)",
   "# roughness (um): 1.6",
@@ -166,6 +175,10 @@ fn is_comment(line: Str) -> Bool { line.starts_with("#") }
 test "a file loads just when the last line above its samples names µm for the heights" {
   (last, gap) = (each(stating + silent), each("", "\n", "\n \t\n"))
   expect (last, loads(last + gap)) == (last, stating.has(last))
+}
+
+test "the user can state the unit for a file that doesn't" {
+  expect loads(each(stating + silent + [""]), is_in_microns: true)
 }
 
 test "no earlier line can name the heights' unit for the last one" {

@@ -24,6 +24,7 @@ data Options {
   tolerance: Tolerance = 5,  // how far the marks' spacing may be from the feed, in percent
   cutoff: Text?,             // 0.08, 0.25, 0.8, 2.5 or 8 mm (default: 0.8, or more for a wide feed)
   step: StepMicrons?,        // the µm between samples, for a file of heights alone
+  um: Bool,                  // the heights are in µm, for a file that doesn't say so
   demo: Bool,                // show a made-up shaft, turned at 0.2 mm, in place of a file
 }
   where demo == (file is none), "give either a FILE or --demo",
@@ -53,6 +54,11 @@ claim before run_on_screen(app) {
   every stylus.parse returned trace { identical(trace, app.inspection.trace) }
 }
 
+// A file is let off naming its heights' unit only by --um.
+claim before stylus.parse(_, _, is_in_microns) {
+  any cli.read<Options>(_, _, _, _, _) returned options { is_in_microns == options.um }
+}
+
 spec fn is_for(found: Inspection, options: Options) -> Bool {
   found.job.feed == options.feed
     and found.job.limit == options.limit
@@ -70,10 +76,10 @@ fn first_cutoff(options: Options) -> Cutoff {
     else fail cli.invalid("profile", "--cutoff must be 0.08, 0.25, 0.8, 2.5 or 8")
 }
 
-fn load(file: cli.File, step: StepMicrons?) -> Trace {
+fn load(file: cli.File, step: StepMicrons?, is_in_microns: Bool) -> Trace {
   // An instrument may write its heading in Latin-1.
   text = io.read(file.path()).utf8_lossy() catch e { fail Failure { message: "{e}" } }
-  stylus.parse(text, step.map(microns => microns * units.per_micron)) catch e {
+  stylus.parse(text, step.map(microns => microns * units.per_micron), is_in_microns) catch e {
     place: LogLine = if e.line is some(line) { "{file}, line {line}" } else { "{file}" }
     fail Failure { message: "{place}: {e.problem.message}" }
   }
@@ -87,7 +93,7 @@ fn open(options: Options, cutoff: Cutoff) -> App {
 
   job = Job { feed: options.feed, limit: options.limit, tolerance: options.tolerance }
   file = options.file else return App.new("demo", Inspection.new(demo.shaft(), job, cutoff))
-  App.new(file.text(), Inspection.new(load(file, options.step), job, cutoff))
+  App.new(file.text(), Inspection.new(load(file, options.step, options.um), job, cutoff))
 }
 
 // Takes over the terminal, runs the view until it ends, and then puts the terminal back.

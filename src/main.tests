@@ -34,7 +34,7 @@ fn screen_of(command: Str, keys: Str = "") -> Text {
 test "a file is measured, q quits, and the terminal is put back" {
   run_as_written()  // If the q were lost, the program would rightly keep running.
   Fs.files["part.txt"] = copy "1\n-1\n".repeat(240).bytes
-  Env.arguments = words("part.txt --feed 0.1 --limit 0.9 --step 10")
+  Env.arguments = words("part.txt --feed 0.1 --limit 0.9 --step 10 --um")
   Stdin.after(1s, "q")
   expect main() == 0 and Terminal.mode is :normal
 
@@ -69,7 +69,7 @@ test "the finish is judged by the limit that was given, to the nanometer" {
   run_as_written()
   (limit, word) = each(("0.998", "TOO ROUGH"), ("0.999", "WITHIN LIMIT"))
   Fs.files["part.txt"] = copy "1\n-1\n".repeat(240).bytes
-  expect screen_of("part.txt --feed 0.1 --limit {limit} --step 10").contains(word)
+  expect screen_of("part.txt --feed 0.1 --limit {limit} --step 10 --um").contains(word)
 }
 
 // Returns the number that first follows these words on the screen.
@@ -98,7 +98,7 @@ test "the screen agrees with a plain measurement of the file" (seed: u16) {
   rows = List.filled_by(count, i => "{i * step}e-6,{heights[i]}e-3\n")
   Fs.files["part.csv"] = copy rows.join("").bytes
   shown = screen_of(
-    "part.csv --feed 0.03 --limit 1.2 --cutoff {cutoffs[chosen]}e-3",
+    "part.csv --um --feed 0.03 --limit 1.2 --cutoff {cutoffs[chosen]}e-3",
     "c".repeat(presses) + "+]",
   )
 
@@ -184,7 +184,6 @@ const part_job = "part.csv --feed 0.2 --limit 1.6"
 // Whether the command ends as it does for a bad file, with these words in its message.
 fn is_refused(command: Str, message: Str) -> Bool {
   Env.arguments = words(command)
-  Stdin.after(1s, "q")
   main() == 1 and Stdout.out.is_empty() and Log.lines.any(line => line.contains(message))
 }
 
@@ -192,6 +191,36 @@ test "a rough shaft in mm gets no verdict if its file doesn't give the heights' 
   run_as_written()
   save_part(each("", "x,z", "# z1_mm", "# tip 2 um"), x => wave(x, 0.2, 0.003))
   expect is_refused(part_job, "--um")
+}
+
+test "--um doesn't overrule a file that names other units" {
+  run_as_written()
+  save_part("x (mm),z (mm)", x => wave(x, 0.2, 0.003))
+  expect is_refused(part_job + each("", " --um"), "line 1: the heading has to give")
+}
+
+// Whether the screen has this verdict, with an Ra that's within 3 nm of this one.
+fn has_finish(shown: Str, verdict: Str, ra: F64) -> Bool {
+  agrees(shown, "Finish   {verdict}  Ra ", ra, -3.0, 3.0)
+}
+
+test "heights in µm are measured once the file or --um says so" {
+  run_as_written()
+  (top, flag) = each(("", "--um"), ("# x_mm,z_um", ""))
+  save_part("", x => wave(x, 0.2, 3.0))
+  expect is_refused(part_job, "--um")
+  save_part(top, x => wave(x, 0.2, 3.0))
+  expect has_finish(screen_of("{part_job} {flag}"), "TOO ROUGH", 1.914)
+}
+
+test "heights alone are measured once the file or --um says that they're in µm" {
+  run_as_written()
+  (top, flag) = each(("", "--um"), ("z (um)\n", ""))
+  rows = List.filled_by(5601, i => "{wave(F64(i), 200.0, 3.0).to_fixed(4)}\n").join("")
+  Fs.files["part.csv"] = copy rows.bytes
+  expect is_refused("{part_job} --step 1", "--um")
+  Fs.files["part.csv"] = concat([top, rows])
+  expect has_finish(screen_of("{part_job} --step 1 {flag}"), "TOO ROUGH", 1.914)
 }
 
 test "Ctrl-C isn't a success" {

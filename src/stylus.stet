@@ -1,5 +1,5 @@
 // Reads a stylus trace from text.
-import ./heading { are_comments_usable, has_usable_units }
+import ./heading { are_comments_usable, has_usable_units, names_microns_for_heights }
 import ./units { Nanometers, nearest }
 
 // No stylus travels a meter up or down, or a kilometer along.
@@ -21,7 +21,8 @@ pub fn Trace.position(self, sample: Int) -> Nanometers { @origin + @distance(sam
 pub table Problem | message: LogLine {
   not_numbers     | "expected a height, or a position and a height, with . as the decimal point"
   out_of_range    | "that's too large for a position in mm or a height in µm"
-  wrong_units     | "the heading has to give positions in mm and heights in µm"
+  wrong_units     | "the heading has to give positions in mm and heights in µm, even with --um"
+  unstated_units  | "name µm for the heights on the last line above the samples, or give --um"
   needs_step      | "there's a height but no position, so give --step, or add the position"
   extra_step      | "there are two columns, but --step is for a file of heights alone"
   too_few         | "a trace needs at least two samples"
@@ -36,27 +37,42 @@ data Sample { line: Int, position: F64, height: Height }
 const separators = ascii_set(",; \t")
 
 // Each line has a position in mm and a height in µm, or just the height if `step` is given.
-pub fn parse(text: Str, step: Step?) -> Trace {
-  samples = read_samples(text, has_positions: step is none)
+// `is_in_microns` says that the user has stated the heights' unit, so the file needn't.
+pub fn parse(text: Str, step: Step?, is_in_microns: Bool = false) -> Trace {
+  // The heights' unit is never assumed.
+  claim if succeeds { is_in_microns or names_microns_for_heights returned true }
+
+  has_positions = step is none
+  (last_line_above, samples) = read_samples(text, has_positions)
   if samples.size < 2 { fail BadTrace { problem: :too_few } }
   if step is some(given)
       and given * F64(samples.size - 1) > max_position_millimeters * units.per_millimeter {
     fail BadTrace { problem: :out_of_range }
   }
 
+  spacing = step else even_step(samples)
+  if not is_in_microns and not names_microns_for_heights(last_line_above, has_positions) {
+    fail BadTrace { problem: :unstated_units }
+  }
+
   Trace {
     origin: nearest(samples[0].position),
-    step: step else even_step(samples),
+    step: spacing,
     heights: samples.map(sample => sample.height),
   }
 }
 
-fn read_samples(text: Str, has_positions: Bool) -> List<Sample> {
-  var samples = List<Sample>(), comments = List<Str>(), titles: Str? = none
+// Also returns the last heading or comment above the samples, which is empty if there's none.
+fn read_samples(text: Str, has_positions: Bool) -> (Str, List<Sample>) {
+  var samples = List<Sample>(), comments = List<Str>(), titles: Str? = none, last_above: Str = ""
   for index, content in text.trim_prefix("\u{feff}").lines() {
     if content.is_blank() { continue }
     if content.trim().starts_with("#") {
-      if samples.is_empty() { comments.push(content.trim()) }
+      if samples.is_empty() {
+        comments.push(content.trim())
+        last_above = content.trim()
+      }
+
       continue
     }
 
@@ -68,6 +84,7 @@ fn read_samples(text: Str, has_positions: Bool) -> List<Sample> {
       }
 
       titles = content
+      last_above = content
     } else {
       samples.push(read_sample(fields, line, has_positions))
     }
@@ -77,7 +94,7 @@ fn read_samples(text: Str, has_positions: Bool) -> List<Sample> {
     fail BadTrace { problem: :wrong_units, line: 1 }
   }
 
-  samples
+  (last_above, samples)
 }
 
 fn is_heading(fields: [Str]) -> Bool { fields.all(field => not starts_like_number(field)) }

@@ -1,17 +1,20 @@
+fn parse_microns(text: Str, step: Step?) -> Trace { parse(text, step, is_in_microns: true) }
+
 fn refusal(text: Str, step: Step? = none) -> (Problem, Int?) {
-  _ = parse(text, step) catch e { return (e.problem, e.line) }
+  _ = parse_microns(text, step) catch e { return (e.problem, e.line) }
   panic("it was accepted")
 }
 
 test "positions and heights are read, whatever separates them" {
   gap = each(",", ", ", ";", "\t", "  ")
-  read = parse("\u{feff}# shaft\r\nx{gap}z\r\n\r\n2.000{gap}1.5\r\n2.002{gap}-2.5e-1\r\n", none)
+  read =
+    parse_microns("\u{feff}# shaft\r\nx{gap}z\r\n\r\n2.000{gap}1.5\r\n2.002{gap}-2.5e-1\r\n", none)
   expect read.heights == [1500, -250] and read.step.is_near(2000.0, 1.0e-6)
   expect read.position(1) == 2_002_000
 }
 
 test "heights alone take their step from the caller" {
-  expect parse("1\n2\n", 500.0) == Trace { step: 500.0, heights: [1000, 2000] }
+  expect parse_microns("1\n2\n", 500.0) == Trace { step: 500.0, heights: [1000, 2000] }
   expect refusal("1\n2\n") == (:needs_step, 1)
   expect refusal("1,5\n2,5\n", 500.0) == (:extra_step, 1)
 }
@@ -21,8 +24,8 @@ test "a step can't take the positions out of range" {
 }
 
 test "heights go up to a meter, and positions up to a kilometer" {
-  expect parse("-1e6,1e6\n1e6,-1e6", none).heights == [1_000_000_000, -1_000_000_000]
-  expect parse("1\n2", 1.0e12).position(1) == 1_000_000_000_000
+  expect parse_microns("-1e6,1e6\n1e6,-1e6", none).heights == [1_000_000_000, -1_000_000_000]
+  expect parse_microns("1\n2", 1.0e12).position(1) == 1_000_000_000_000
   expect refusal("0,0\n{each("1,1000000.001", "1,-1000000.001", "1000000.001,0")}")
     == (:out_of_range, 2)
 }
@@ -42,8 +45,8 @@ test "the heading of heights alone is checked too" {
   expect refusal("# shaft\n\nZmm\n1\n2", 500.0) == (:wrong_units, 3)
 }
 
-test "any heading is read or refused" (heading: Text) {
-  read = parse("{heading}\n0,1\n1,2", none) catch _ { return }
+test "any heading is read or refused" (heading: Text, is_in_microns: Bool) {
+  read = parse("{heading}\n0,1\n1,2", none, is_in_microns) catch _ { return }
   expect read.heights.last_items(2) == [1000, 2000]
 }
 
@@ -70,16 +73,16 @@ test "positions have to rise evenly" {
 }
 
 test "positions that were rounded are still even" {
-  expect parse("0,0\n.0003,0\n.0007,0\n.001,0", none).step.is_near(333.33, 0.01)
+  expect parse_microns("0,0\n.0003,0\n.0007,0\n.001,0", none).step.is_near(333.33, 0.01)
 }
 
 test "heights read back exactly" (first: Height, second: Height, rest: List<Height>) {
   heights = [first, second] + rest
   text = heights.map(height => "{units.Microns.units(height)}").join("\n")
-  expect parse(text, 1000.0).heights == heights
+  expect parse_microns(text, 1000.0).heights == heights
 }
 
 test "any text after two good lines is read or refused" (text: Text) {
-  read = parse("0,1\n1,2\n{text}", none) catch _ { return }
+  read = parse_microns("0,1\n1,2\n{text}", none) catch _ { return }
   expect read.heights[..2] == [1000, 2000]
 }
