@@ -179,6 +179,7 @@ fn save_part(top: Str, height: fn(F64) -> F64, count: Size = 5601) {
   Fs.files["part.csv"] = concat([top, "\n", rows.join("")])
 }
 
+const in_microns = "x (mm),z (um)"
 const part_job = "part.csv --feed 0.2 --limit 1.6"
 
 // Whether the command ends as it does for a bad file, with these words in its message.
@@ -221,6 +222,48 @@ test "heights alone are measured once the file or --um says that they're in µm"
   expect is_refused("{part_job} --step 1", "--um")
   Fs.files["part.csv"] = concat([top, rows])
   expect has_finish(screen_of("{part_job} --step 1 {flag}"), "TOO ROUGH", 1.914)
+}
+
+test "pressing c doesn't pass a rough shaft" {
+  run_as_written()
+  (presses, cutoff, verdict, ra) = each(
+    (1, "2.5", "TOO ROUGH", 1.907),
+    (3, "0.08", "NO VERDICT", 0.191),
+    (4, "0.25", "NO VERDICT", 1.259),
+    (5, "0.8", "TOO ROUGH", 1.914),
+  )
+  save_part(in_microns, x => wave(x, 0.2, 3.0))
+  shown = screen_of(part_job, "c".repeat(presses))
+  expect shown.contains("cutoff {cutoff} mm") and has_finish(shown, verdict, ra)
+}
+
+test "a shorter cutoff gives no verdict even where it has no caution" {
+  run_as_written()
+  (keys, verdict, ra) = each(("", "TOO ROUGH", 0.336), ("cccc", "NO VERDICT", 0.314))
+  save_part(in_microns, x => wave(x, 0.1, 0.5) + wave(x, 0.7, 0.4))
+  shown = screen_of("part.csv --feed 0.1 --limit 0.325", keys)
+  expect has_finish(shown, verdict, ra) and not shown.contains("Caution")
+}
+
+test "chatter that's too wide for the first cutoff isn't passed, unless that's the drawing's" {
+  run_as_written()
+  (flag, keys, verdict, ra) = each(
+    ("", "", "NO VERDICT", 1.126),
+    ("", "c", "TOO ROUGH", 1.911),
+    ("--cutoff 0.8", "", "WITHIN LIMIT", 1.126),
+  )
+  save_part(in_microns, x => wave(x, 0.7, 3.0), count: 15_001)
+  shown = screen_of("{part_job} {flag}", keys)
+  expect has_finish(shown, verdict, ra) and shown.contains("NOT THE FEED")
+  expect shown.contains("too short for these marks") == (keys == "")
+}
+
+test "the drawing's own cutoff can pass a part, but a shorter one can't" {
+  run_as_written()
+  (keys, verdict, ra) = each(("", "WITHIN LIMIT", 1.259), ("cccc", "NO VERDICT", 0.191))
+  save_part(in_microns, x => wave(x, 0.2, 3.0))
+  shown = screen_of("{part_job} --cutoff 0.25", keys)
+  expect has_finish(shown, verdict, ra) and shown.contains("too short for this feed")
 }
 
 test "Ctrl-C isn't a success" {
