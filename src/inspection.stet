@@ -13,7 +13,10 @@ pub type Percent = Decimal(1)
 pub type Tolerance = Percent where 0 <= it < 100, "must be at least 0, and under 100"
 
 // What the machinist knows: the tool's advance per turn, and the highest Ra on the drawing.
-pub data Job { feed: Feed, limit: Limit, tolerance: Tolerance }
+// `cutoff` is the drawing's own, if it has one.
+pub data Job { feed: Feed, limit: Limit, tolerance: Tolerance, cutoff: Cutoff? = none }
+
+pub fn Job.first_cutoff(self) -> Cutoff { @cutoff else Cutoff.for_feed(@feed.units) }
 
 pub data Pattern { spacing: Nanometers, is_from_feed: Bool, stops: List<Size> }
 

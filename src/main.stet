@@ -63,14 +63,24 @@ spec fn is_for(found: Inspection, options: Options) -> Bool {
   found.job.feed == options.feed
     and found.job.limit == options.limit
     and found.job.tolerance == options.tolerance
+    and found.cutoff == found.job.first_cutoff()
+    and (found.job.cutoff is none) == (options.cutoff is none)
     and match options.cutoff {
       some(text) => units.Millimeters.read(text)?.units == found.cutoff.length
       none => found.cutoff == Cutoff.for_feed(options.feed.units)
     }
 }
 
-fn first_cutoff(options: Options) -> Cutoff {
-  text = options.cutoff else return Cutoff.for_feed(options.feed.units)
+fn read_job(options: Options) -> Job {
+  Job {
+    feed: options.feed,
+    limit: options.limit,
+    tolerance: options.tolerance,
+    cutoff: options.cutoff.map(text => read_cutoff(text)),
+  }
+}
+
+fn read_cutoff(text: Str) -> Cutoff {
   length = units.Millimeters.read(text)?.units
   Cutoff.all.first_where(cutoff => cutoff.length == length)
     else fail cli.invalid("profile", "--cutoff must be 0.08, 0.25, 0.8, 2.5 or 8")
@@ -85,13 +95,13 @@ fn load(file: cli.File, step: StepMicrons?, is_in_microns: Bool) -> Trace {
   }
 }
 
-fn open(options: Options, cutoff: Cutoff) -> App {
+fn open(options: Options, job: Job) -> App {
   // What's inspected is the trace that was read, with nothing done to it.
   claim if succeeds and options.file is not none {
     last stylus.parse returned trace and identical(trace, result.inspection.trace)
   }
 
-  job = Job { feed: options.feed, limit: options.limit, tolerance: options.tolerance }
+  cutoff = job.first_cutoff()
   file = options.file else return App.new("demo", Inspection.new(demo.shaft(), job, cutoff))
   App.new(file.text(), Inspection.new(load(file, options.step, options.um), job, cutoff))
 }
@@ -113,8 +123,8 @@ fn run_on_screen(edit app: App) -> ui.Ending {
 
 fn main() -> u8 {
   options = cli.read<Options>("profile") catch e { return cli.report(e) }
-  cutoff = first_cutoff(options) catch e { return cli.report(e) }
-  var app = open(options, cutoff) catch e { return io.report(1, "profile: {e.message}") }
+  job = read_job(options) catch e { return cli.report(e) }
+  var app = open(options, job) catch e { return io.report(1, "profile: {e.message}") }
   ending = run_on_screen(edit app) catch e {
     return io.report(1, "profile: can't use the terminal: {e}")
   }

@@ -266,6 +266,27 @@ test "the drawing's own cutoff can pass a part, but a shorter one can't" {
   expect has_finish(shown, verdict, ra) and shown.contains("too short for this feed")
 }
 
+test "a smooth part passes at just those cutoffs that are long enough" {
+  run_as_written()
+  cutoffs = [80, 250, 800, 2500, 8000]
+  given = each(none, some(0), some(1), some(2), some(3), some(4))
+
+  // Each feed is with the cutoff that it starts at, and the first that has no caution.
+  (feed, usual, enough) = each(("0.03", 2, 0), ("0.2", 2, 2), ("0.5", 3, 3), ("5", 4, 5))
+  (first, presses) = (given else usual, each(0..5))
+  current = (first + presses) % 5
+  flag = if given is none { "" } else { "--cutoff {cutoffs[first]}e-3" }
+  Fs.files["part.txt"] = concat(["z (um)\n", "0\n".repeat(100)])
+  shown = screen_of(
+    "part.txt --feed {feed} --limit 1 --step {cutoffs[current] / 40} {flag}",
+    "c".repeat(presses),
+  )
+
+  passes = current >= first and (given is not none or current >= enough)
+  expect shown.contains("WITHIN LIMIT") == passes and shown.contains("NO VERDICT") != passes
+  expect shown.contains("cutoff is too short") == (current < enough)
+}
+
 test "Ctrl-C isn't a success" {
   run_as_written()
   Env.arguments = words(demo_job)

@@ -33,6 +33,11 @@ pub fn findings(found: Inspection) -> List<Line> {
     else => says(result[at], "NOT MEASURED")
   }
 
+  // No part is passed at a shorter cutoff than the viewer started with.
+  claim if says(result[at], "WITHIN LIMIT") {
+    found.cutoff.length >= found.job.first_cutoff().length
+  }
+
   claim result.last() is some(last)
     and says(last, "FROM THE FEED") == (found.pattern is some(pattern) and pattern.is_from_feed)
 
