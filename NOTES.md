@@ -6,7 +6,6 @@
 - **Is "shape" more than tilt?** It's taken as the best straight line, so a bow shows up mostly as waviness. Some of it stays in the roughness: a trace over a 25 mm radius reads at least Ra 0.42 µm, however smooth it is, and hides shallow scratches. Fitting an arc would remove that.
 - **Should the tilt be fitted without the unreliable ends?** It's fitted to the whole trace. If the stylus is 0.2 mm down a chamfer for the first 0.1 mm, a straight part shows Wt 20 µm. Ra hardly moves.
 - **What does a trace file look like?** The spec doesn't say, so it's text in mm and µm.
-- **Should a cutoff that's too short withhold the verdict?** Today it only adds a caution, so pressing `c` can turn TOO ROUGH into WITHIN LIMIT.
 - **When do scratches stop being "isolated"?** Once they're in more than half of the half lengths, as six in 4 mm can be, or three that each lie across two, they're the usual valleys, and none is reported. A depth that the user sets would find them.
 - **Should coarse traces be refused?** Marks finer than two samples look like wider ones: 10.5 µm marks, sampled every 10 µm, are blamed on a 0.21 mm feed. The file can't show that, so only a limit on the step would help.
 - **Should coarsely rounded positions load?** A step of 0.125 µm that's written to 0.1 µm is refused as uneven, since it looks just like lost samples. Its heights load with `--step`.
@@ -20,6 +19,7 @@
 6. I can always see both magnifications.
 7. Shape, waviness and roughness add up to the trace that I loaded.
 8. I never get a verdict on heights whose unit neither the file nor I stated.
+9. Pressing `c` never gets me WITHIN LIMIT at a shorter cutoff than I started with.
 
 ## Other rules
 - A scratch is a valley more than twice as deep as the surface's usual valleys, and more than 0.1 µm deep. So a nick in the crest of a feed mark isn't one, and nor is the dip beside a burr or a shoulder. The unreliable ends aren't searched.
@@ -28,7 +28,7 @@
 - A sampling length is the whole number of samples that's nearest to the cutoff. Heights are rounded to a nanometer, and there's no short-wave (λs) filter.
 - Ra, Rz and the marks' difference from the feed are rounded up, so a figure on the screen never contradicts the verdict beside it. A figure that's exactly at its limit passes.
 - Heights beyond a meter, positions beyond a kilometer, steps under a nanometer and feeds over a meter are refused as mistakes.
-- The screen has a caution if Ra rests on fewer than five lengths, if the cutoff is shorter than ISO 4288 uses for the feed or for the marks that were found, or if the samples are too far apart to show the feed. The verdict is still given.
+- The screen has a caution if Ra rests on fewer than five lengths, if the cutoff is shorter than ISO 4288 uses for the feed or for the marks that were found, or if the samples are too far apart to show the feed. Only the two about the cutoff can withhold a verdict.
 - The cursors start on two neighboring marks, or at the trace's ends if it has no marks. A mark's stop is its crest, or its floor if the floors are far more evenly spaced, as with grooves. Jumps go round from the last mark or scratch to the first. A band that's too tall slides to keep the active cursor in view.
 - A short terminal shows only the selected band, and then loses the lines below it, from the bottom. The cautions are above the verdict, so it's lost before they are.
 - A heading names µm for the heights if µm is in their column, or follows a name for them such as `z`, `height` or `profile`. A comment does if µm follows such a name, if it says nothing else (`# units: um`), or if it names both columns' units, as in `# Weg (mm),Höhe (µm)`. The unit of a setting, such as the tip, the step or Ra, doesn't count, and nor does one beside a number in a comment, as in `# z1_um`.

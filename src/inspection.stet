@@ -119,3 +119,10 @@ pub fn Inspection.cautions(self) -> List<Caution> {
     :few_lengths => @layout.lengths < standard_lengths
   })
 }
+
+// A cutoff that's too short takes roughness for waviness, so it can fail a part but not pass one.
+// If the drawing has its own cutoff, that's long enough whatever the marks are.
+pub fn Inspection.needs_longer_cutoff(self) -> Bool {
+  @cutoff.length < @job.first_cutoff().length
+    or (@job.cutoff is none and @cautions().any(caution => caution is :short_cutoff | :wide_marks))
+}

@@ -114,7 +114,9 @@ test "the screen agrees with a plain measurement of the file" (seed: u16) {
   expect figure(shown, "tilt ") is some(tilt) and tilt.is_near(expected.tilt, slack)
   expect shown.contains("NOT MEASURED") == (expected.figures is none)
   figures = expected.figures else {
-    expect ["WITHIN LIMIT", "TOO ROUGH", "Rz", "Rt", "Wt"].all(word => not shown.contains(word))
+    expect ["WITHIN LIMIT", "TOO ROUGH", "NO VERDICT", "Rz", "Rt", "Wt"].all(
+      word => not shown.contains(word)
+    )
     return
   }
 
@@ -129,7 +131,10 @@ test "the screen agrees with a plain measurement of the file" (seed: u16) {
   }
 
   if figures.ra < 1.1995 {
-    expect shown.contains("WITHIN LIMIT") and shown.contains("≤ 1.200 µm")
+    is_shorter = cutoff < cutoffs[chosen]
+    expect shown.contains("NO VERDICT") == is_shorter
+    expect shown.contains("WITHIN LIMIT") != is_shorter
+      and shown.contains("≤ 1.200 µm") != is_shorter
   }
 }
 
@@ -235,6 +240,13 @@ test "pressing c doesn't pass a rough shaft" {
   save_part(in_microns, x => wave(x, 0.2, 3.0))
   shown = screen_of(part_job, "c".repeat(presses))
   expect shown.contains("cutoff {cutoff} mm") and has_finish(shown, verdict, ra)
+}
+
+test "a cutoff that's too long for the trace still leaves it NOT MEASURED" {
+  run_as_written()
+  save_part(in_microns, x => wave(x, 0.2, 3.0))
+  shown = screen_of(part_job, "cc")
+  expect shown.contains("cutoff 8 mm") and shown.contains("Finish   NOT MEASURED")
 }
 
 test "a shorter cutoff gives no verdict even where it has no caution" {

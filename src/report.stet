@@ -21,6 +21,14 @@ pub fn settings(found: Inspection) -> Text {
 
 spec fn says(line: Line, words: Str) -> Bool { line.size == 3 and line[1].text == words }
 
+spec fn is_too_short(found: Inspection) -> Bool {
+  if found.job.cutoff is some(own) { return found.cutoff.length < own.length }
+
+  found.cutoff.length < found.job.first_cutoff().length
+    or found.cautions().has(:short_cutoff)
+    or found.cautions().has(:wide_marks)
+}
+
 // A small screen loses the last lines, so the cautions come before the verdict that they qualify.
 pub fn findings(found: Inspection) -> List<Line> {
   // The verdict is put into the right words, and so is the cause of the marks.
@@ -28,7 +36,13 @@ pub fn findings(found: Inspection) -> List<Line> {
   claim result.size >= at + 2 and match found.measurement {
     :measured(finish) => says(
       result[at],
-      if finish.ra <= found.job.limit.units { "WITHIN LIMIT" } else { "TOO ROUGH" },
+      if finish.ra > found.job.limit.units {
+        "TOO ROUGH"
+      } else if is_too_short(found) {
+        "NO VERDICT"
+      } else {
+        "WITHIN LIMIT"
+      },
     )
     else => says(result[at], "NOT MEASURED")
   }
@@ -83,6 +97,10 @@ fn line(title: Str, text: Str, style: Style = Style {}, rest: Str = "") -> Line 
 
 fn verdict(found: Inspection) -> Line {
   match found.measurement {
+    :measured(finish) if finish.is_within_limit and found.needs_longer_cutoff() => {
+      figures = "Ra {microns(finish.ra)}   Rz {microns(finish.rz)}"
+      line("Finish", "NO VERDICT", warning, "  {figures}   a longer cutoff is needed")
+    }
     :measured(finish) => {
       (word, style, sign) = if finish.is_within_limit {
         ("WITHIN LIMIT", good, "≤")

@@ -3,12 +3,17 @@ import random
 import ./bands { Band }
 import ./demo
 import ./inspection { Feed, Inspection, Job, Limit }
+import ./sampling { Cutoff }
 import ./stylus { Height, Step, Trace }
 import ./surfaces { ground, trace_of }
 import ./units
 
 fn app_for(trace: Trace, feed: Feed = 0.2, limit: Limit = 1.6) -> App {
-  App.new("shaft.csv", Inspection.new(trace, Job { feed, limit, tolerance: 5 }, :usual))
+  app_with(trace, Job { feed, limit, tolerance: 5 })
+}
+
+fn app_with(trace: Trace, job: Job) -> App {
+  App.new("shaft.csv", Inspection.new(trace, job, :usual))
 }
 
 const up = "\x1b[A"
@@ -62,6 +67,24 @@ test "c measures again with the next cutoff" {
   shown = screen(app_for(demo.shaft()), "c")
   expect shown.contains("cutoff 2.5 mm") and shown.contains("only 1 of the usual 5")
   expect shown.contains("1 × 2500 used of 5900; excluded 1250 start, 1250 end, 900 incomplete")
+}
+
+test "NO VERDICT keeps the figures and the other findings, and asks for a longer cutoff" {
+  shown = screen(app_for(demo.shaft(), limit: 3.2), "cccc")
+  finish = shown.lines().first_where(line => line.starts_with("Finish")) else panic("no finish")
+  expect finish.starts_with("Finish   NO VERDICT  Ra 1.") and finish.contains("µm   Rz ")
+  expect finish.ends_with("a longer cutoff is needed")
+  expect ["Wt ", "Rt ", "22 × 250 used", "FROM THE FEED", "2 found"].all(s => shown.contains(s))
+}
+
+test "NO VERDICT looks like the warning NOT MEASURED" {
+  job = Job { feed: 0.2, limit: 3.2, tolerance: 5 }
+  words = [Cutoff.fine, :coarsest]
+    .flat_map(cutoff => report.findings(Inspection.new(demo.shaft(), job, cutoff)))
+    .filter(line => line[0].text.starts_with("Finish"))
+    .map(line => line[1])
+  expect words.map(word => word.text) == ["NO VERDICT", "NOT MEASURED"]
+  expect words[0].style == words[1].style
 }
 
 // Returns the horizontal and vertical magnification in each band's title.
@@ -131,10 +154,11 @@ test "a short screen doesn't pass the rough shaft without its caution" {
 
 test "any screen that shows a verdict shows all of its cautions" {
   size = (each(21, 40, 80), each(1..=24))
-  app = app_for(trace_of(2000, _ => 0.0), feed: 0.5)
+  (cutoff, verdict) = each((some(Cutoff.usual), "WITHIN"), (none, "VERDICT"))
+  app = app_with(trace_of(2000, _ => 0.0), Job { feed: 0.5, limit: 1.6, tolerance: 5, cutoff })
   shown = screen(app, "", size).words().list().join(" ")
-  expect shown.contains("WITHIN") or size.1 < 24
-  expect not shown.contains("WITHIN")
+  expect shown.contains(verdict) or size.1 < 24
+  expect not shown.contains(verdict)
     or (shown.contains("Ra may read low.") and shown.contains("5 sampling lengths."))
 }
 
