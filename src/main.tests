@@ -1,11 +1,12 @@
 // These tests run the real main on a fake terminal. Time is simulated, so waiting takes no time.
+import math
 import random
 import sockets { FakeSignals }
 import system { FakeDisk, FakeEnv, FakeLog, FakeStdin, FakeStdout }
 import unix { FakeTerminal }
 import extra/tui
 import ./plain
-import ./surfaces { added, ground, surface, wave }
+import ./surfaces { added, groove, ground, surface, wave }
 
 with Env = FakeEnv.new(),
   Fs, Disk = FakeDisk.new(),
@@ -297,6 +298,24 @@ test "a smooth part passes at just those cutoffs that are long enough" {
   passes = current >= first and (given is not none or current >= enough)
   expect shown.contains("WITHIN LIMIT") == passes and shown.contains("NO VERDICT") != passes
   expect shown.contains("cutoff is too short") == (current < enough)
+}
+
+// Seven scratches, every 0.4 mm from 0.675 mm. They're 8 µm deep, but for the middle one's 9.
+fn save_scratched_part() {
+  save_part(in_microns, x => {
+    wave(x, 0.1, 1.0) + math.sum(List.filled_by(7, i => {
+      groove(x, 0.675 + 0.4 * F64(i), 0.01, if i == 3 { 9.0 } else { 8.0 })
+    }))
+  })
+}
+
+const fine_job = "part.csv --feed 0.1 --limit 1.6"
+
+test "seven deep scratches that hide each other don't read as none at all" {
+  run_as_written()
+  save_scratched_part()
+  expect screen_of(fine_job)
+    .contains("Scratch  none stand out; the deepest valley is 9.752 µm, at 1.8750 mm")
 }
 
 test "Ctrl-C isn't a success" {
