@@ -305,6 +305,24 @@ test "a scratch in an incomplete length says that it isn't in Ra" {
   expect screen(app, "s").contains("not counted in Ra") and screen(app).contains("Ra 0.0")
 }
 
+test "if no scratch stands out, the screen gives the deepest valley between the ends" (seed: u16) {
+  // Short lengths and heights of a few nanometers make ties, and valleys at the very ends.
+  var rng = random.new(seed)
+  (count, range) = (40 + rng.below(60), [1, 2, 5, 3000][rng.below(4)])
+  app = app_for(Trace { step: 40_000.0, heights: List.filled_by(count, _ => rng.below(range)) })
+  heights = app.inspection.bands.roughness
+  var lowest = 10
+  for i in 10..count - 10 {
+    if heights[i] < heights[lowest] { lowest = i }
+  }
+
+  (depth, place) = (units.microns(-heights[lowest]), units.millimeters(40_000 * lowest))
+  shown = screen(app)
+  expect shown.contains("none between the ends") == (heights[lowest] >= 0)
+  expect shown.contains("none stand out; the deepest valley is {depth}, at {place}")
+    == (heights[lowest] < 0 and app.inspection.scratches == [])
+}
+
 test "m and s do nothing if there's nowhere to go" {
   app = app_for(trace_of(2000, _ => 0.0))
   expect screen(app, "mMsS") == screen(app)
