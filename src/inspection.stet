@@ -30,6 +30,8 @@ pub type Inspection {
   // These two are only looked for in a trace that could be measured.
   pub readonly pattern: Pattern?,
   pub readonly scratches: List<Scratch>,
+  // This is shown if there are no scratches, since the search for them can miss.
+  pub readonly deepest_valley: Scratch?,
 }
   // The layout and the bands are of this trace, at this cutoff.
   claim @layout.total == @trace.heights.size and @layout.per_length == @cutoff.samples(@trace.step)
@@ -54,6 +56,7 @@ pub type Inspection {
   claim if @pattern is some(found) {
     every stop in found.stops { @layout.head <= stop < @layout.total - @layout.tail }
   }
+  claim @deepest_valley == scratches.deepest_valley(@bands.roughness, @layout)
   // Marks are put down to the feed just when their spacing is within tolerance of it.
   claim if @pattern is some(found) {
     found.is_from_feed
@@ -71,6 +74,7 @@ pub fn Inspection.new(take trace: Trace, job: Job, cutoff: Cutoff) -> Inspection
   pattern = if is_measured { find_pattern(separated, layout, trace.step, job) } else { none }
   per_mark = pattern.map(repeating => nearest(F64(repeating.spacing) / trace.step))
   found = if is_measured { scratches.find(separated, layout, per_mark) } else { [] }
+  deepest_valley = scratches.deepest_valley(separated.roughness, layout)
   Inspection {
     trace,
     job,
@@ -80,6 +84,7 @@ pub fn Inspection.new(take trace: Trace, job: Job, cutoff: Cutoff) -> Inspection
     measurement,
     pattern,
     scratches: found,
+    deepest_valley,
   }
 }
 

@@ -5,6 +5,7 @@ import ./cursors { Cursors }
 import ./inspection { Caution, Inspection, Percent }
 import ./marks
 import ./roughness
+import ./scratches { Scratch }
 import ./units { microns, millimeters }
 
 const good = Style { color: :green, bold: true }
@@ -171,7 +172,15 @@ fn scratch_text(found: Inspection, cursor: Size) -> Text {
 }
 
 fn scratch_summary(found: Inspection) -> Text {
-  deepest = found.scratches.max_by(scratch => scratch.depth) else return "none between the ends"
-  place = millimeters(found.trace.position(deepest.sample))
-  "{found.scratches.size} found; the deepest is {microns(deepest.depth)}, at {place}"
+  deepest = found.scratches.max_by(scratch => scratch.depth) else return no_scratches(found)
+  "{found.scratches.size} found; the deepest is {depth_and_place(found, deepest)}"
+}
+
+fn no_scratches(found: Inspection) -> Text {
+  valley = found.deepest_valley else return "none between the ends"
+  "none stand out; the deepest valley is {depth_and_place(found, valley)}"
+}
+
+fn depth_and_place(found: Inspection, valley: Scratch) -> Text {
+  "{microns(valley.depth)}, at {millimeters(found.trace.position(valley.sample))}"
 }

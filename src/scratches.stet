@@ -35,6 +35,33 @@ pub fn find(bands: Bands, layout: Layout, per_mark: Size? = none) -> List<Scratc
     .map(valley => Scratch { sample: valley.floor, depth: -heights[valley.floor] })
 }
 
+// Returns the lowest sample between the unreliable ends, unless none is below the mean line.
+// `heights` is the roughness band.
+pub fn deepest_valley(heights: [Nanometers], layout: Layout) -> Scratch? {
+  require heights.size == layout.total
+
+  spec end = layout.total - layout.tail
+  claim if result is none {
+    every i in layout.head..end { heights[i] >= 0 }
+  }
+
+  claim if result is some(valley) {
+    valley.depth > 0 and is_leftmost_lowest(heights, valley, layout.head, end)
+  }
+
+  reliable = heights[layout.head..layout.reliable_end()]
+  sample = layout.head + try reliable.find_min_by(height => height)
+  if heights[sample] < 0 { Scratch { sample, depth: -heights[sample] } } else { none }
+}
+
+// Whether this is at the lowest sample in `first..end`, or the leftmost of them, and has its depth.
+spec fn is_leftmost_lowest(heights: [Nanometers], found: Scratch, first: Int, end: Int) -> Bool {
+  0 <= first <= found.sample < end <= heights.size
+    and heights[found.sample] == -found.depth
+    and every i in first..found.sample { heights[i] > -found.depth }
+    and every i in found.sample..end { heights[i] >= -found.depth }
+}
+
 // Fills in the deepest valley but for its floor, if it's narrow. Otherwise a lone scratch in the
 // middle of a single sampling length would be the usual valley of both its halves.
 fn fill_in_flanks(edit heights: [Nanometers], max_width: Size) {

@@ -47,7 +47,11 @@ test "another job gets other verdicts" {
 
 test "a ground surface has nothing to blame" {
   shown = screen(app_for(Trace { step: 1000.0, heights: ground(4800, 1, 5.0, 300.0) }))
-  expect shown.contains("no regular spacing") and shown.contains("none between the ends")
+  expect shown.contains("no regular spacing") and shown.contains("none stand out")
+}
+
+test "a flat surface has no valley at all" {
+  expect screen(app_for(trace_of(2000, _ => 0.0))).contains("Scratch  none between the ends")
 }
 
 test "a trace that can't be measured gets no verdict" {
