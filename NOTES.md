@@ -6,7 +6,6 @@
 - **Is "shape" more than tilt?** It's taken as the best straight line, so a bow shows up mostly as waviness. Some of it stays in the roughness: a trace over a 25 mm radius reads at least Ra 0.42 µm, however smooth it is, and hides shallow scratches. Fitting an arc would remove that.
 - **Should the tilt be fitted without the unreliable ends?** It's fitted to the whole trace. If the stylus is 0.2 mm down a chamfer for the first 0.1 mm, a straight part shows Wt 20 µm. Ra hardly moves.
 - **What does a trace file look like?** The spec doesn't say, so it's text in mm and µm.
-- **When do scratches stop being "isolated"?** Once they're in more than half of the half lengths, as six in 4 mm can be, or three that each lie across two, they're the usual valleys, and none is reported. A depth that the user sets would find them.
 - **Should coarse traces be refused?** Marks finer than two samples look like wider ones: 10.5 µm marks, sampled every 10 µm, are blamed on a 0.21 mm feed. The file can't show that, so only a limit on the step would help.
 - **Should coarsely rounded positions load?** A step of 0.125 µm that's written to 0.1 µm is refused as uneven, since it looks just like lost samples. Its heights load with `--step`.
 
@@ -20,11 +19,13 @@
 7. Shape, waviness and roughness add up to the trace that I loaded.
 8. I never get a verdict on heights whose unit neither the file nor I stated.
 9. Pressing `c` never gets me WITHIN LIMIT at a shorter cutoff than I started with.
+10. With `--scratch`, every valley between the ends that's deeper than I asked is listed once, and no other is.
 
 ## Other rules
-- A scratch is a valley more than twice as deep as the surface's usual valleys, and more than 0.1 µm deep. So a nick in the crest of a feed mark isn't one, and nor is the dip beside a burr or a shoulder. The unreliable ends aren't searched.
+- With `--scratch`, a valley is an unbroken run of samples below the mean line, and one that runs into an unreliable end is judged by its part between the ends. A scratch, or the deepest valley, is placed at its lowest sample, the leftmost on a tie.
+- Without `--scratch`, a scratch is a valley more than twice as deep as the surface's usual valleys, and more than 0.1 µm deep. So a nick in the crest of a feed mark isn't one, and nor is the dip beside a burr or a shoulder. The unreliable ends aren't searched.
 - Marks have a spacing only if they repeat at least five times in the complete lengths, are at least four samples apart and are no more than a cutoff apart. Of two patterns, only the stronger is reported. If the surface repeats only at every second or third ripple, that's the spacing. A multiple or a fraction of the feed doesn't match it.
-- A trace is measured only if it has a complete sampling length, with at least 20 samples in it. Otherwise its bands are still drawn, but marks and scratches aren't looked for.
+- A trace is measured only if it has a complete sampling length, with at least 20 samples in it. Otherwise its bands are still drawn, but marks and scratches aren't looked for, even with `--scratch`.
 - A sampling length is the whole number of samples that's nearest to the cutoff. Heights are rounded to a nanometer, and there's no short-wave (λs) filter.
 - Ra, Rz and the marks' difference from the feed are rounded up, so a figure on the screen never contradicts the verdict beside it. A figure that's exactly at its limit passes.
 - Heights beyond a meter, positions beyond a kilometer, steps under a nanometer and feeds over a meter are refused as mistakes.

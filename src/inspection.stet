@@ -9,12 +9,18 @@ import ./units { Microns, Millimeters, Nanometers, nearest }
 
 pub type Feed = Millimeters where 0 < it <= 1000, "must be above 0, and at most 1000 mm"
 pub type Limit = Microns where 0 < it, "must be above 0"
+pub type Depth = Microns where 0 < it, "must be above 0"
 pub type Percent = Decimal(1)
 pub type Tolerance = Percent where 0 <= it < 100, "must be at least 0, and under 100"
 
 // What the machinist knows: the tool's advance per turn, and the highest Ra on the drawing.
-// `cutoff` is the drawing's own, if it has one.
-pub data Job { feed: Feed, limit: Limit, tolerance: Tolerance, cutoff: Cutoff? = none }
+pub data Job {
+  feed: Feed,
+  limit: Limit,
+  tolerance: Tolerance,
+  cutoff: Cutoff? = none,  // the drawing's own
+  scratch: Depth? = none,  // any deeper valley is a scratch
+}
 
 pub fn Job.first_cutoff(self) -> Cutoff { @cutoff else Cutoff.for_feed(@feed.units) }
 
@@ -73,7 +79,14 @@ pub fn Inspection.new(take trace: Trace, job: Job, cutoff: Cutoff) -> Inspection
   is_measured = measurement is :measured(_)
   pattern = if is_measured { find_pattern(separated, layout, trace.step, job) } else { none }
   per_mark = pattern.map(repeating => nearest(F64(repeating.spacing) / trace.step))
-  found = if is_measured { scratches.find(separated, layout, per_mark) } else { [] }
+  found = if not is_measured {
+    []
+  } else if job.scratch is some(depth) {
+    scratches.deeper_than(depth.units, separated.roughness, layout)
+  } else {
+    scratches.find(separated, layout, per_mark)
+  }
+
   deepest_valley = scratches.deepest_valley(separated.roughness, layout)
   Inspection {
     trace,

@@ -8,7 +8,7 @@ import terminal
 import extra/term_ui as ui
 import ./app { App }
 import ./demo
-import ./inspection { Feed, Inspection, Job, Limit, Tolerance }
+import ./inspection { Depth, Feed, Inspection, Job, Limit, Tolerance }
 import ./sampling { Cutoff }
 import ./stylus { Trace }
 import ./units
@@ -23,6 +23,7 @@ data Options {
   limit: Limit,              // the highest Ra that the drawing allows, in µm
   tolerance: Tolerance = 5,  // how far the marks' spacing may be from the feed, in percent
   cutoff: Text?,             // 0.08, 0.25, 0.8, 2.5 or 8 mm (default: 0.8, or more for a wide feed)
+  scratch: Depth?,           // count every valley that's deeper than this as a scratch, in µm
   step: StepMicrons?,        // the µm between samples, for a file of heights alone
   um: Bool,                  // the heights are in µm, for a file that doesn't say so
   demo: Bool,                // show a made-up shaft, turned at 0.2 mm, in place of a file
@@ -36,6 +37,7 @@ Options is cli.Cli {
   limit as "--limit UM",
   tolerance as "--tolerance PERCENT",
   cutoff as "--cutoff MM",
+  scratch as "--scratch UM",
   step as "--step UM"
 }
 
@@ -63,6 +65,7 @@ spec fn is_for(found: Inspection, options: Options) -> Bool {
   found.job.feed == options.feed
     and found.job.limit == options.limit
     and found.job.tolerance == options.tolerance
+    and found.job.scratch == options.scratch
     and found.cutoff == found.job.first_cutoff()
     and (found.job.cutoff is none) == (options.cutoff is none)
     and match options.cutoff {
@@ -77,6 +80,7 @@ fn read_job(options: Options) -> Job {
     limit: options.limit,
     tolerance: options.tolerance,
     cutoff: options.cutoff.map(text => read_cutoff(text)),
+    scratch: options.scratch,
   }
 }
 

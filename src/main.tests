@@ -23,6 +23,7 @@ fn words(command: Str) -> List<Text> { command.words().map(word => "{word}") }
 // Runs the command, types the keys and quits. Returns the screen before the terminal was put back.
 fn screen_of(command: Str, keys: Str = "") -> Text {
   Env.arguments = words(command)
+  Stdout.out = []
   Stdin.after(1s, keys)
   Stdin.after(2s, "q")
   expect main() == 0
@@ -154,6 +155,9 @@ test "a bad command line is refused" {
       "{demo_job} --tolerance 4.96",
       "{demo_job} --tolerance 100",
       "{demo_job} --step 1",
+      "{demo_job} --scratch 0",
+      "{demo_job} --scratch -1",
+      "{demo_job} --scratch 4.0005",
       "part.txt --feed 0.2 --limit 1 --step 0",
     )
   )
@@ -316,6 +320,31 @@ test "seven deep scratches that hide each other don't read as none at all" {
   save_scratched_part()
   expect screen_of(fine_job)
     .contains("Scratch  none stand out; the deepest valley is 9.752 µm, at 1.8750 mm")
+}
+
+test "--scratch finds the valleys that are deeper, and changes no other finding" {
+  run_as_written()
+  (depth, words) = each(
+    ("4", "7 found; the deepest is 9.752 µm, at 1.8750 mm"),
+    ("9", "1 found; the deepest is 9.752 µm, at 1.8750 mm"),
+    ("9.751", "1 found"),
+    ("9.752", "none deeper than 9.752 µm"),
+    ("12", "none deeper than 12.000 µm"),
+  )
+  save_scratched_part()
+  (unaided, shown) = (screen_of(fine_job), screen_of("{fine_job} --scratch {depth}"))
+  expect shown.contains("Scratch  {words}")
+  expect shown.count("▲") == (words.cut(' ').0.to_int() else 0)
+  expect shown.replace("▲", "─").cut_text("Scratch").0 == unaided.cut_text("Scratch").0
+}
+
+test "s visits just the scratches that are deeper than --scratch" {
+  run_as_written()
+  presses = each(1..=8)
+  place = ["0.675", "1.075", "1.475", "1.875", "2.275", "2.675", "3.075"][(presses - 1) % 7]
+  save_scratched_part()
+  shown = screen_of("{fine_job} --scratch 4", "s".repeat(presses))
+  expect shown.contains("B at {place}0 mm") and shown.contains("{(presses - 1) % 7 + 1} of 7")
 }
 
 test "Ctrl-C isn't a success" {

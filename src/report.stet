@@ -177,6 +177,8 @@ fn scratch_summary(found: Inspection) -> Text {
 }
 
 fn no_scratches(found: Inspection) -> Text {
+  if found.job.scratch is some(depth) { return "none deeper than {microns(depth.units)}" }
+
   valley = found.deepest_valley else return "none between the ends"
   "none stand out; the deepest valley is {depth_and_place(found, valley)}"
 }

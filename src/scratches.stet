@@ -1,4 +1,5 @@
-// Finds isolated scratches, which are valleys far deeper than the surface's usual ones.
+// Finds scratches, which are valleys deeper than the user asked, or else far deeper than the
+// surface's usual ones.
 import ./bands { Bands }
 import ./roughness { median, usual_extremes }
 import ./sampling { Layout }
@@ -32,6 +33,14 @@ pub fn find(bands: Bands, layout: Layout, per_mark: Size? = none) -> List<Scratc
   valleys(heights, layout.head, layout.reliable_end(), rim: min(usual_low, 0))
     .filter(valley => -heights[valley.floor] > threshold)
     .filter(valley => is_cut_into_surface(bands, valley, layout.per_length))
+    .map(valley => Scratch { sample: valley.floor, depth: -heights[valley.floor] })
+}
+
+// Returns each valley between the unreliable ends that goes more than `depth` below the mean line,
+// from left to right. `heights` is the roughness band.
+pub fn deeper_than(depth: Nanometers, heights: [Nanometers], layout: Layout) -> List<Scratch> {
+  valleys(heights, layout.head, layout.reliable_end(), rim: 0)
+    .filter(valley => -heights[valley.floor] > depth)
     .map(valley => Scratch { sample: valley.floor, depth: -heights[valley.floor] })
 }
 

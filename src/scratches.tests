@@ -86,3 +86,10 @@ test "a scratch is found wherever it is in a single sampling length" {
   heights = surface(1600, x => form.height(x, 90.0) + groove(x, at, 20.0, 15_000.0))
   expect places(heights) is [place] and F64(place).is_near(at, 5.0)
 }
+
+test "a valley that's deeper than asked is one scratch, at its leftmost lowest sample" {
+  // The first two samples and the last two are unreliable. A height of 0 ends a valley.
+  heights = [-9, -9, -4, 0, -5, -1, -5, 0, -3, 2, -1, -6, -9, -9]
+  expect deeper_than(3, heights, Layout.new(14, 4)).map(found => (found.sample, found.depth))
+    == [(2, 4), (4, 5), (11, 6)]
+}

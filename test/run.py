@@ -68,3 +68,11 @@ play(["long.csv", "--feed", "0.1", "--limit", "1.6"], [
     ("+++++", ["H ×10 "]),
     ("c", ["39 × 25000 used of 1000000"]),
 ])
+
+# As many scratches as a million samples can hold.
+with open("teeth.txt", "w") as file:
+    file.write("1\n-1\n" * 500_000)
+play(["teeth.txt", "--um", "--step", "0.1", "--feed", "0.1", "--limit", "1.6", "--scratch", "0.5"], [
+    ("", ["496000 found"]),
+    ("s", ["1 of 496000"]),
+])
