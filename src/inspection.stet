@@ -62,6 +62,10 @@ pub type Inspection {
   claim if @pattern is some(found) {
     every stop in found.stops { @layout.head <= stop < @layout.total - @layout.tail }
   }
+  // A depth that the user gave replaces the guess.
+  claim if @measurement is :measured(_) and @job.scratch is some(depth) {
+    @scratches == scratches.deeper_than(depth.units, @bands.roughness, @layout)
+  }
   claim @deepest_valley == scratches.deepest_valley(@bands.roughness, @layout)
   // Marks are put down to the feed just when their spacing is within tolerance of it.
   claim if @pattern is some(found) {

@@ -39,9 +39,54 @@ pub fn find(bands: Bands, layout: Layout, per_mark: Size? = none) -> List<Scratc
 // Returns each valley between the unreliable ends that goes more than `depth` below the mean line,
 // from left to right. `heights` is the roughness band.
 pub fn deeper_than(depth: Nanometers, heights: [Nanometers], layout: Layout) -> List<Scratch> {
+  require heights.size == layout.total
+
+  spec first = layout.head
+  spec end = layout.total - layout.tail
+
+  // Each scratch is deep enough, and is at the leftmost lowest sample of its valley.
+  claim every found in result {
+    first <= found.sample < end and found.depth == -heights[found.sample] and found.depth > depth
+  }
+
+  claim every found in result {
+    every i in first..end {
+      if share_valley(heights, i, found.sample) { is_better_floor(heights, found.sample, i) }
+    }
+  }
+
+  // Every valley that's deep enough is listed.
+  claim every i in first..end {
+    if -heights[i] > max(depth, 0) {
+      any found in result { share_valley(heights, i, found.sample) }
+    }
+  }
+
+  // None is listed twice.
+  claim every j in 0..result.size {
+    every k in j + 1..result.size {
+      result[j].sample < result[k].sample
+        and not share_valley(heights, result[j].sample, result[k].sample)
+    }
+  }
+
   valleys(heights, layout.head, layout.reliable_end(), rim: 0)
     .filter(valley => -heights[valley.floor] > depth)
     .map(valley => Scratch { sample: valley.floor, depth: -heights[valley.floor] })
+}
+
+// Whether these two samples, and all between them, are below the mean line.
+spec fn share_valley(heights: [Nanometers], a: Int, b: Int) -> Bool {
+  0 <= min(a, b)
+    and max(a, b) < heights.size
+    and every i in min(a, b)..=max(a, b) { heights[i] < 0 }
+}
+
+// Whether sample `a` is lower than `b`, or as low and no further right.
+spec fn is_better_floor(heights: [Nanometers], a: Int, b: Int) -> Bool {
+  0 <= a < heights.size
+    and 0 <= b < heights.size
+    and (heights[a] < heights[b] or (heights[a] == heights[b] and a <= b))
 }
 
 // Returns the lowest sample between the unreliable ends, unless none is below the mean line.
@@ -55,20 +100,15 @@ pub fn deepest_valley(heights: [Nanometers], layout: Layout) -> Scratch? {
   }
 
   claim if result is some(valley) {
-    valley.depth > 0 and is_leftmost_lowest(heights, valley, layout.head, end)
+    layout.head <= valley.sample < end
+      and valley.depth == -heights[valley.sample]
+      and valley.depth > 0
+      and every i in layout.head..end { is_better_floor(heights, valley.sample, i) }
   }
 
   reliable = heights[layout.head..layout.reliable_end()]
   sample = layout.head + try reliable.find_min_by(height => height)
   if heights[sample] < 0 { Scratch { sample, depth: -heights[sample] } } else { none }
-}
-
-// Whether this is at the lowest sample in `first..end`, or the leftmost of them, and has its depth.
-spec fn is_leftmost_lowest(heights: [Nanometers], found: Scratch, first: Int, end: Int) -> Bool {
-  0 <= first <= found.sample < end <= heights.size
-    and heights[found.sample] == -found.depth
-    and every i in first..found.sample { heights[i] > -found.depth }
-    and every i in found.sample..end { heights[i] >= -found.depth }
 }
 
 // Fills in the deepest valley but for its floor, if it's narrow. Otherwise a lone scratch in the
@@ -85,12 +125,44 @@ fn fill_in_flanks(edit heights: [Nanometers], max_width: Size) {
 // A valley's first, lowest and last samples.
 data Valley { left: Size, floor: Size, right: Size }
 
+// Whether this is a whole run in `first..end` that's below `rim`, with its floor.
+spec fn is_valley(valley: Valley, heights: [Nanometers], first: Int, end: Int, rim: Int) -> Bool {
+  0 <= first <= valley.left <= valley.floor <= valley.right < end <= heights.size
+    and (valley.left == first or heights[valley.left - 1] >= rim)
+    and (valley.right == end - 1 or heights[valley.right + 1] >= rim)
+    and every i in valley.left..=valley.right {
+      heights[i] < rim and is_better_floor(heights, valley.floor, i)
+    }
+}
+
+// Whether these are all such runs, from left to right.
+spec fn are_valleys(
+  found: [Valley],
+  heights: [Nanometers],
+  first: Int,
+  end: Int,
+  rim: Int,
+) -> Bool {
+  0 <= first <= end <= heights.size
+    and every valley in found { is_valley(valley, heights, first, end, rim) }
+    and every j in 0..found.size {
+      every k in j + 1..found.size { found[j].right < found[k].left }
+    }
+    and every i in first..end {
+      heights[i] >= rim or any valley in found { valley.left <= i <= valley.right }
+    }
+}
+
 // Returns each run in `first..end` that's below `rim`.
 fn valleys(heights: [Nanometers], first: Size, end: Size, rim: Nanometers) -> List<Valley> {
-  claim every valley in result { first <= valley.floor < end }
+  require first <= end <= heights.size
+
+  claim are_valleys(result, heights, first, end, rim)
 
   var found = List<Valley>()
   for sample in first..end {
+    invariant are_valleys(found, heights, first, sample, rim)
+
     if heights[sample] >= rim { continue }
 
     if sample == first or heights[sample - 1] >= rim {
