@@ -347,6 +347,14 @@ test "s visits just the scratches that are deeper than --scratch" {
   expect shown.contains("B at {place}0 mm") and shown.contains("{(presses - 1) % 7 + 1} of 7")
 }
 
+test "a chamfer in an excluded end doesn't make a straight part look tilted or wavy" {
+  run_as_written()
+  save_part(in_microns, x => wave(x, 0.1, 1.0) + groove(x, 0.0, 0.1, 200.0))
+  shown = screen_of(fine_job)
+  expect figure(shown, "tilt ") is some(tilt) and tilt.is_near(-0.01, 0.01)
+  expect agrees(shown, "Wt ", 1.481, -3.0, 3.0) and has_finish(shown, "WITHIN LIMIT", 0.645)
+}
+
 test "Ctrl-C isn't a success" {
   run_as_written()
   Env.arguments = words(demo_job)
