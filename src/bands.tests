@@ -1,4 +1,4 @@
-import ./surfaces { surface, wave }
+import ./surfaces { ground, surface, wave }
 
 fn peak(heights: [Nanometers]) -> F64 { F64(heights.map(height => height.abs()).max() else 0) }
 
@@ -12,6 +12,24 @@ test "tilt and height don't change the other bands" {
   level = separate(surface(3000, x => wave(x, 130.0, 2000.0)), 800)
   tilted = separate(surface(3000, x => wave(x, 130.0, 2000.0) + 9.0e6 + 400.0 * x), 800)
   expect level.waviness == tilted.waviness and level.roughness == tilted.roughness
+}
+
+test "a sample moves the shape unless it's in an end of a trace that can be measured" {
+  (per_length, count) = each((20, 40), (21, 41), (20, 77), (20, 39), (19, 77), (21, 40), (20, 20))
+  heights = ground(count, 1, 3.0, 1000.0)
+  var damaged = copy heights
+  at = each(0..count)
+  damaged[at] -= 200_000
+
+  end = per_length / 2
+  is_measured = per_length >= 20 and count - 2 * end >= per_length
+  expect (separate(damaged, per_length).shape == separate(heights, per_length).shape)
+    == (is_measured and not (end <= at < count - end))
+}
+
+test "the line through the middle is drawn on across the ends" {
+  heights = surface(3000, x => if 400.0 <= x < 2600.0 { 50_000.0 - 7.0 * x } else { -9.0e5 })
+  expect separate(heights, 800).shape == surface(3000, x => 50_000.0 - 7.0 * x)
 }
 
 test "a wave is shared out as the standard says, to within 1%" {

@@ -24,7 +24,8 @@ pub fn inspect(heights: [F64], step: F64, cutoff: F64) -> Expected {
     (lengths, incomplete) = (lengths + 1, incomplete - per_length)
   }
 
-  rise = slope(heights)
+  is_measured = lengths > 0 and per_length >= 20
+  rise = slope(if is_measured { heights[start..heights.size - end] } else { heights })
   leveled = List.filled_by(heights.size, i => heights[i] - rise * F64(i))
   Expected {
     tilt: 1000.0 * rise / step,
@@ -33,11 +34,7 @@ pub fn inspect(heights: [F64], step: F64, cutoff: F64) -> Expected {
     start,
     end,
     incomplete,
-    figures: if lengths > 0 and per_length >= 20 {
-      figures(leveled, per_length, lengths)
-    } else {
-      none
-    },
+    figures: if is_measured { figures(leveled, per_length, lengths) } else { none },
   }
 }
 
