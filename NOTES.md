@@ -4,7 +4,6 @@
 - **Which parameter is the drawing's limit?** It's taken as the highest Ra, over all the complete sampling lengths together. Rz is shown but not judged, and the standard's 16% rule isn't applied.
 - **How close is "within tolerance"?** It's taken as 5% of the feed, which the user can change.
 - **Is "shape" more than tilt?** It's taken as the best straight line, so a bow shows up mostly as waviness. Some of it stays in the roughness: a trace over a 25 mm radius reads at least Ra 0.42 µm, however smooth it is, and hides shallow scratches. Fitting an arc would remove that.
-- **Should the tilt be fitted without the unreliable ends?** It's fitted to the whole trace. If the stylus is 0.2 mm down a chamfer for the first 0.1 mm, a straight part shows Wt 20 µm. Ra hardly moves.
 - **What does a trace file look like?** The spec doesn't say, so it's text in mm and µm.
 - **Should coarse traces be refused?** Marks finer than two samples look like wider ones: 10.5 µm marks, sampled every 10 µm, are blamed on a 0.21 mm feed. The file can't show that, so only a limit on the step would help.
 - **Should coarsely rounded positions load?** A step of 0.125 µm that's written to 0.1 µm is refused as uneven, since it looks just like lost samples. Its heights load with `--step`.

@@ -1,7 +1,8 @@
 // Separates a trace into shape, waviness and roughness.
 import math { pi }
 import ./fourier
-import ./sampling { SamplesPerLength, filter_reach }
+import ./roughness { can_measure }
+import ./sampling { Layout, SamplesPerLength, filter_reach }
 import ./stylus { Height }
 import ./units { Nanometers, nearest }
 
@@ -41,7 +42,7 @@ pub fn separate(heights: [Height], per_length: SamplesPerLength) -> Bands {
     result.shape[i] + result.waviness[i] + result.roughness[i] == heights[i]
   }
 
-  line = best_line(heights)
+  line = shape_line(heights, Layout.new(heights.size, per_length))
   shape = List.filled_by(heights.size, i => nearest(line.height(i)))
   leveled = List.filled_by(heights.size, i => F64(heights[i]) - line.height(i))
   smooth = gaussian_mean(leveled, per_length)
@@ -53,6 +54,15 @@ pub fn separate(heights: [Height], per_length: SamplesPerLength) -> Bands {
 data Line { middle: F64, mean: F64, slope: F64 }
 
 fn Line.height(self, sample: Int) -> F64 { @mean + @slope * (F64(sample) - @middle) }
+
+// A chamfer in an unreliable end would tilt the line, so the ends are left out of it. But a trace
+// that can't be measured may have nothing else.
+fn shape_line(heights: [Height], layout: Layout) -> Line {
+  if not can_measure(layout) { return best_line(heights) }
+
+  line = best_line(heights[layout.head..layout.reliable_end()])
+  Line { ..line, middle: F64(layout.head) + line.middle }
+}
 
 // Returns the least-squares line.
 fn best_line(heights: [Height]) -> Line {

@@ -116,7 +116,7 @@ fn band_plot(app: App, band: Band, vertical: Magnification, space: Room) -> Fram
   plot
 }
 
-// What's excluded from the measurement is drawn faintly. The shape is fitted to every sample.
+// What's excluded from the measurement is drawn faintly. The shape is one line, ends and all.
 fn column_style(found: Inspection, band: Band, window: Window, column: Int) -> Style {
   sample = nearest(window.sample_at(column * dots_per_column + 1))
   if band is :shape or found.layout.is_used(sample) { Style { color: color(band) } } else { faint }

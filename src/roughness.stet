@@ -10,6 +10,10 @@ pub data Roughness { ra: Nanometers, rz: Nanometers, is_within_limit: Bool }
 
 pub type Measurement = measured(Roughness) | too_short | too_coarse
 
+pub fn can_measure(layout: Layout) -> Bool {
+  layout.lengths >= 1 and layout.per_length >= min_samples_per_length
+}
+
 // The total distance from the mean line, over the complete lengths that follow the unreliable head.
 spec fn counted_deviation(heights: [Nanometers], layout: Layout) -> Int {
   heights[layout.head..layout.head + layout.lengths * layout.per_length].sum(z => max(z, -z))
@@ -47,8 +51,9 @@ pub fn measure(heights: [Nanometers], layout: Layout, limit: Nanometers) -> Meas
     found.is_within_limit == (counted_deviation(heights, layout) <= limit * count)
   }
 
-  if layout.per_length < min_samples_per_length { return :too_coarse }
-  if layout.lengths == 0 { return :too_short }
+  if not can_measure(layout) {
+    return if layout.per_length < min_samples_per_length { :too_coarse } else { :too_short }
+  }
 
   measured(heights[layout.head..layout.used_end()], layout, limit)
 }
