@@ -31,7 +31,7 @@
 - The screen has a caution if Ra rests on fewer than five lengths, if the cutoff is shorter than ISO 4288 uses for the feed or for the marks that were found, or if the samples are too far apart to show the feed. Only the two about the cutoff can withhold a verdict.
 - The cursors start on two neighboring marks, or at the trace's ends if it has no marks. A mark's stop is its crest, or its floor if the floors are far more evenly spaced, as with grooves. Jumps go round from the last mark or scratch to the first. A band that's too tall slides to keep the active cursor in view.
 - A short terminal shows only the selected band, and then loses the lines below it, from the bottom. The cautions are above the verdict, so it's lost before they are.
-- A heading names µm for the heights if µm is in their column, or follows a name for them such as `z`, `height` or `profile`. A comment does if µm follows such a name, if it says nothing else (`# units: um`), or if it names both columns' units, as in `# Weg (mm),Höhe (µm)`. The unit of a setting, such as the tip, the step or Ra, doesn't count, and nor does one beside a number in a comment, as in `# z1_um`.
+- A heading names µm for the heights if µm is in their column, or follows a name for them such as `z`, `height` or `profile`. A comment does if µm follows such a name, if it says nothing else (`# units: um`), or if it labels both columns with their units, as in `# Weg (mm),Höhe (µm)`, without the word "in". The unit of a setting, such as the tip, the step or Ra, doesn't count, and nor does one beside a number in a comment, as in `# z1_um`.
 - The three rules below refuse a file even with `--um`. With `--demo`, that flag does nothing.
 - A heading's units have to be mm and then µm, or µm for the heights only, or none. Units count whether they're abbreviated, spelled out in English or joined to a name. A heading that names mm but not µm is refused, since the heights might be in mm, and so is one with a power of ten in it.
 - An unknown word in a heading is taken as a name. But one in brackets, after a slash or in another alphabet might be a unit, so it's refused unless every column's unit is named too.

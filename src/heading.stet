@@ -27,7 +27,7 @@ const scales = "10 0. 1e"
 
 // What a unit can belong to. "heights" is read as "height s", so the "s" is among the fillers.
 const height_names = "z y h height depth profile roughness value amplitude deviation elevation"
-const setting_names = "tip step spacing pitch feed cutoff limit tolerance resolution ra rz"
+const setting_names = "tip step spacing interval pitch feed cutoff limit tolerance resolution ra rz"
 const fillers = "s in is are all unit units"
 
 const between_columns = ascii_set(",;\t")
@@ -94,8 +94,10 @@ pub fn names_microns_for_heights(line: Str, has_positions: Bool) -> Bool {
     .map(column => telling_words(column))
     .filter(words => not words.is_empty())
 
-  // A comment is free text, so it's only read by columns if it names the units of both.
-  has_columns = not line.starts_with("#") or units_in_comment(line) == [:millimeter, :micron]
+  // A comment is free text, so it's only read by columns if it labels both with their units. One
+  // such as "diameter in mm, runout in um" is a remark.
+  has_columns = not line.starts_with("#")
+    or (units_in_comment(line) == [:millimeter, :micron] and not line.contains(" in "))
   has_microns_after_height(columns)
     or is_microns_alone(columns.flat_map(words => words))
     or (has_columns and has_microns_in_column(columns, has_positions))

@@ -160,6 +160,8 @@ const silent: List<Text> = [
   "# x (um), z",
   "# Xum",
   "# cutoff in mm, Ra in um",
+  "# diameter in mm, runout in um",
+  "# x (mm), sampling interval (um)",
   "# z resolution in um",
   "# Ra value in um",
   "# z (0.1 um)",
