@@ -1,12 +1,9 @@
 # Notes
 
 ## Open questions
-- **Which parameter is the drawing's limit?** It's taken as the highest Ra, over all the complete sampling lengths together. Rz is shown but not judged, and the standard's 16% rule isn't applied.
-- **How close is "within tolerance"?** It's taken as 5% of the feed, which the user can change.
-- **Is "shape" more than tilt?** It's taken as the best straight line, so a bow shows up mostly as waviness. Some of it stays in the roughness: a trace over a 25 mm radius reads at least Ra 0.42 µm, however smooth it is, and hides shallow scratches. Fitting an arc would remove that.
-- **What does a trace file look like?** The spec doesn't say, so it's text in mm and µm.
-- **Should coarse traces be refused?** Marks finer than two samples look like wider ones: 10.5 µm marks, sampled every 10 µm, are blamed on a 0.21 mm feed. The file can't show that, so only a limit on the step would help.
-- **Should coarsely rounded positions load?** A step of 0.125 µm that's written to 0.1 µm is refused as uneven, since it looks just like lost samples. Its heights load with `--step`.
+- **Should `--scratch` list valleys on a trace that's NOT MEASURED?** It doesn't: such a trace has no Scratch line, since its roughness band isn't trusted. So rule 10 is about measured traces.
+- **What should a feed over 4 mm get?** Even the 8 mm cutoff is too short for it, so it reads NO VERDICT and asks for a longer cutoff that doesn't exist. `--cutoff 8` gets a verdict.
+- **Should a longer cutoff be able to pass a part that failed at the first?** It can, since its ends are longer and may exclude a rough patch.
 
 ## Rules that must always hold
 1. My roughness figure comes from complete sampling lengths only, and never from the unreliable ends.
@@ -21,6 +18,8 @@
 10. With `--scratch`, every valley between the ends that's deeper than I asked is listed once, and no other is.
 
 ## Other rules
+- The limit is on Ra over all the complete sampling lengths together. Rz is shown but not judged, and the standard's 16% rule isn't applied.
+- A trace loads however far apart its samples are. But positions that are rounded too coarsely, such as a 0.125 µm step that's written to 0.1 µm, are refused as uneven. Such a trace's heights load with `--step`.
 - With `--scratch`, a valley is an unbroken run of samples below the mean line, and one that runs into an unreliable end is judged by its part between the ends. A scratch, or the deepest valley, is placed at its lowest sample, the leftmost on a tie.
 - Without `--scratch`, a scratch is a valley more than twice as deep as the surface's usual valleys, and more than 0.1 µm deep. So a nick in the crest of a feed mark isn't one, and nor is the dip beside a burr or a shoulder. The unreliable ends aren't searched.
 - Marks have a spacing only if they repeat at least five times in the complete lengths, are at least four samples apart and are no more than a cutoff apart. Of two patterns, only the stronger is reported. If the surface repeats only at every second or third ripple, that's the spacing. A multiple or a fraction of the feed doesn't match it.
