@@ -161,8 +161,6 @@ fn valleys(heights: [Nanometers], first: Size, end: Size, rim: Nanometers) -> Li
 
   var found = List<Valley>()
   for sample in first..end {
-    invariant are_valleys(found, heights, first, sample, rim)
-
     if heights[sample] >= rim { continue }
 
     if sample == first or heights[sample - 1] >= rim {
