@@ -1,9 +1,7 @@
 # Notes
 
 ## Open questions
-- **Should `--scratch` list valleys on a trace that's NOT MEASURED?** It doesn't: such a trace has no Scratch line, since its roughness band isn't trusted. So rule 10 is about measured traces.
-- **What should a feed over 4 mm get?** Even the 8 mm cutoff is too short for it, so it reads NO VERDICT and asks for a longer cutoff that doesn't exist. `--cutoff 8` gets a verdict.
-- **Should a longer cutoff be able to pass a part that failed at the first?** It can, since its ends are longer and may exclude a rough patch.
+- **Can Try advise a feed when Marks doesn't say FROM THE FEED?** It can. Rule 12 takes marks to match the feed whenever the Feed line has a spacing, which may have been found under a stronger wave.
 
 ## Rules that must always hold
 1. My roughness figure comes from complete sampling lengths only, and never from the unreliable ends.
@@ -15,7 +13,11 @@
 7. Shape, waviness and roughness add up to the trace that I loaded.
 8. I never get a verdict on heights whose unit neither the file nor I stated.
 9. Pressing `c` never gets me WITHIN LIMIT at a shorter cutoff than I started with.
-10. With `--scratch`, every valley between the ends that's deeper than I asked is listed once, and no other is.
+10. With `--scratch`, every valley between the ends that's deeper than I asked is listed once, and no other is. A trace that's NOT MEASURED lists none.
+11. A longer cutoff never gets me WITHIN LIMIT for a part that's TOO ROUGH at the one that I started with.
+12. I'm advised a feed or nose only when marks match my feed, and only one whose estimate is at most 90% of my limit.
+13. Feed, Wave and Rest add up to the roughness at every used sample, and their shares to 100%.
+14. Neither `w` nor `--nose` changes another finding, or hides a caution or magnification.
 
 ## Other rules
 - The limit is on Ra over all the complete sampling lengths together. Rz is shown but not judged, and the standard's 16% rule isn't applied.
@@ -30,6 +32,12 @@
 - The screen has a caution if Ra rests on fewer than five lengths, if the cutoff is shorter than ISO 4288 uses for the feed or for the marks that were found, or if the samples are too far apart to show the feed. Only the two about the cutoff can withhold a verdict.
 - The cursors start on two neighboring marks, or at the trace's ends if it has no marks. A mark's stop is its crest, or its floor if the floors are far more evenly spaced, as with grooves. Jumps go round from the last mark or scratch to the first. A band that's too tall slides to keep the active cursor in view.
 - A short terminal shows only the selected band, and then loses the lines below it, from the bottom. The cautions are above the verdict, so it's lost before they are.
+- NO VERDICT ends `too rough at the first cutoff` only where it would otherwise read WITHIN LIMIT. If the cutoff is also too short, it ends `a longer cutoff is needed`, or at 8 mm `give --cutoff 8 to judge it`.
+- `w` stays on or off as the cutoff changes, and can be switched while the trace is NOT MEASURED. The chart gives up rows for its lines, but never a band: the last lines of the screen are lost first.
+- The best-fitting sine is the least-squares one of any spacing, with no offset. So what a curve leaves in the band can be the best sine, and then there's no wave. Its repeats are counted to a hundredth.
+- The shares are rounded down, and the points that are left go to the parts that lost most. Try compares Wave's and Rest's as they're shown. A part's Ra is rounded up to a nanometer.
+- The ideal Ra, Wave's turns and the estimates use the feed that I gave, and not the spacing that was found.
+- An estimate is judged before it's rounded. It's shown to the nearest 0.01 µm, or rounded down if it would otherwise read as over 90% of the limit.
 - A heading names µm for the heights if µm is in their column, or follows a name for them such as `z`, `height` or `profile`. A comment does if µm follows such a name, if it says nothing else (`# units: um`), or if it labels both columns with their units, as in `# Weg (mm),Höhe (µm)`, without the word "in". The unit of a setting, such as the tip, the step or Ra, doesn't count, and nor does one beside a number in a comment, as in `# z1_um`.
 - The three rules below refuse a file even with `--um`. With `--demo`, that flag does nothing.
 - A heading's units have to be mm and then µm, or µm for the heights only, or none. Units count whether they're abbreviated, spelled out in English or joined to a name. A heading that names mm but not µm is refused, since the heights might be in mm, and so is one with a power of ten in it.
