@@ -304,6 +304,22 @@ test "a smooth part passes at just those cutoffs that are long enough" {
   expect shown.contains("cutoff is too short") == (current < enough)
 }
 
+// Returns the line of the screen that has this title, without the title.
+fn line_of(shown: Str, title: Str) -> Text {
+  found = shown.lines().first_where(line => line.starts_with("{title} ")) else panic("no {title}")
+  found[title.size..].trim()
+}
+
+test "a feed that's too wide for every cutoff is told how to get a verdict" {
+  run_as_written()
+  rows = List.filled_by(5601, i => "{i}e-2,{wave(F64(i), 10.0, 1.0).to_fixed(7)}\n")
+  Fs.files["part.csv"] = concat([in_microns, "\n", rows.join("")])
+  shown = screen_of("part.csv --feed 5 --limit 1.6")
+  expect has_finish(shown, "NO VERDICT", 0.616)
+  expect line_of(shown, "Finish").ends_with("µm   give --cutoff 8 to judge it")
+  expect has_finish(screen_of("part.csv --feed 5 --limit 1.6 --cutoff 8"), "WITHIN LIMIT", 0.616)
+}
+
 // Seven scratches, every 0.4 mm from 0.675 mm. They're 8 µm deep, but for the middle one's 9.
 fn save_scratched_part() {
   save_part(in_microns, x => {

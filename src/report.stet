@@ -5,6 +5,7 @@ import ./cursors { Cursors }
 import ./inspection { Caution, Inspection, Percent }
 import ./marks
 import ./roughness
+import ./sampling { Cutoff }
 import ./scratches { Scratch }
 import ./units { microns, millimeters }
 
@@ -100,7 +101,7 @@ fn verdict(found: Inspection) -> Line {
   match found.measurement {
     :measured(finish) if finish.is_within_limit and found.needs_longer_cutoff() => {
       figures = "Ra {microns(finish.ra)}   Rz {microns(finish.rz)}"
-      line("Finish", "NO VERDICT", warning, "  {figures}   a longer cutoff is needed")
+      line("Finish", "NO VERDICT", warning, "  {figures}   {longer_cutoff_text(found.cutoff)}")
     }
     :measured(finish) => {
       (word, style, sign) = if finish.is_within_limit {
@@ -124,6 +125,11 @@ fn verdict(found: Inspection) -> Line {
       line("Finish", "NOT MEASURED", warning, "  a sampling length has fewer than {needed} samples")
     }
   }
+}
+
+table longer_cutoff_text(cutoff: Cutoff) -> Str {
+  :coarsest => "give --cutoff 8 to judge it"
+  else      => "a longer cutoff is needed"
 }
 
 fn caution_text(found: Inspection, caution: Caution) -> Text {
