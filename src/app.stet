@@ -99,7 +99,4 @@ fn App.reveal_cursor(edit self, room: Room) {
   if not @window(room).shows(sample) { @viewport.center_on(sample) }
 }
 
-fn App.use_next_cutoff(edit self) {
-  found = Inspection.new(copy @inspection.trace, @inspection.job, @inspection.cutoff.next())
-  @inspection = Frozen.of(found)
-}
+fn App.use_next_cutoff(edit self) { @inspection = Frozen.of(@inspection.at_next_cutoff()) }

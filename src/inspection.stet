@@ -33,6 +33,8 @@ pub type Inspection {
   pub readonly layout: Layout,
   pub readonly bands: Bands,
   pub readonly measurement: Measurement,
+  // What's measured at the cutoff that the viewer starts with.
+  pub readonly first_measurement: Measurement,
   // These two are only looked for in a trace that could be measured.
   pub readonly pattern: Pattern?,
   pub readonly scratches: List<Scratch>,
@@ -53,6 +55,7 @@ pub type Inspection {
   claim if @measurement is :measured(finish) {
     finish.is_within_limit == (finish.ra <= @job.limit.units)
   }
+  claim @first_measurement == measure_at(@job.first_cutoff(), @trace, @job)
   // A trace that can't be measured has no other findings either.
   claim @measurement is :measured(_) or (@pattern is none and @scratches.is_empty())
   // No mark or scratch is in an unreliable end.
@@ -74,12 +77,27 @@ pub type Inspection {
         <= @job.feed.units * @job.tolerance.units)
   }
 
-pub fn Inspection.new(take trace: Trace, job: Job, cutoff: Cutoff) -> Inspection {
+// `known` saves filtering the trace again at the first cutoff, if that's been done.
+pub fn Inspection.new(
+  take trace: Trace,
+  job: Job,
+  cutoff: Cutoff,
+  known: Measurement? = none,
+) -> Inspection {
+  proved require known is none or known == measure_at(job.first_cutoff(), trace, job)
+
   claim identical(result.trace, old trace) and result.job == job and result.cutoff == cutoff
 
   layout = Layout.new(trace.heights.size, cutoff.samples(trace.step))
   separated = bands.separate(trace.heights, layout.per_length)
   measurement = roughness.measure(separated.roughness, layout, job.limit.units)
+  first = job.first_cutoff()
+  first_measurement = if cutoff == first {
+    measurement
+  } else {
+    known else measure_at(first, trace, job)
+  }
+
   is_measured = measurement is :measured(_)
   pattern = if is_measured { find_pattern(separated, layout, trace.step, job) } else { none }
   per_mark = pattern.map(repeating => nearest(F64(repeating.spacing) / trace.step))
@@ -99,10 +117,21 @@ pub fn Inspection.new(take trace: Trace, job: Job, cutoff: Cutoff) -> Inspection
     layout,
     bands: separated,
     measurement,
+    first_measurement,
     pattern,
     scratches: found,
     deepest_valley,
   }
+}
+
+pub fn Inspection.at_next_cutoff(self) -> Inspection {
+  Inspection.new(copy @trace, @job, @cutoff.next(), @first_measurement)
+}
+
+fn measure_at(cutoff: Cutoff, trace: Trace, job: Job) -> Measurement {
+  layout = Layout.new(trace.heights.size, cutoff.samples(trace.step))
+  separated = bands.separate(trace.heights, layout.per_length)
+  roughness.measure(separated.roughness, layout, job.limit.units)
 }
 
 fn find_pattern(separated: Bands, layout: Layout, step: F64, job: Job) -> Pattern? {
@@ -144,7 +173,21 @@ pub fn Inspection.cautions(self) -> List<Caution> {
 
 // A cutoff that's too short takes roughness for waviness, so it can fail a part but not pass one.
 // If the drawing has its own cutoff, that's long enough whatever the marks are.
-pub fn Inspection.needs_longer_cutoff(self) -> Bool {
+fn Inspection.needs_longer_cutoff(self) -> Bool {
   @cutoff.length < @job.first_cutoff().length
     or (@job.cutoff is none and @cautions().any(caution => caution is :short_cutoff | :wide_marks))
+}
+
+// Why a part whose Ra is within the limit isn't passed.
+pub type Doubt = cutoff_too_short | too_rough_at_first
+
+pub fn Inspection.doubt(self) -> Doubt? {
+  if @needs_longer_cutoff() { return :cutoff_too_short }
+
+  // A longer cutoff has longer ends, which can leave out a rough patch.
+  if @first_measurement is :measured(first) and not first.is_within_limit {
+    return :too_rough_at_first
+  }
+
+  none
 }

@@ -100,6 +100,16 @@ test "a caution starts just past its threshold" {
   expect Inspection.new(trace_of(4799, _ => 0.0), job(0.2), :usual).cautions() == [:few_lengths]
 }
 
+test "the first cutoff's measurement is the same however another cutoff is reached" {
+  first = Inspection.new(demo.shaft(), job(0.2), :usual)
+  var found = copy first
+  for _ in Cutoff.all {
+    found = found.at_next_cutoff()
+    expect found.first_measurement == first.measurement
+    expect found == Inspection.new(demo.shaft(), job(0.2), found.cutoff)
+  }
+}
+
 test "any trace can be inspected" (heights: List<Height>, step: stylus.Step, given: Job) {
   cutoff = each(Cutoff.all)
   found = Inspection.new(Trace { step, heights: heights + [0, 0] }, given, cutoff)

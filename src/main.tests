@@ -104,7 +104,8 @@ test "the screen agrees with a plain measurement of the file" (seed: u16) {
     "c".repeat(presses) + "+]",
   )
 
-  expected = plain.inspect(heights.map(z => F64(z) / 1000.0), F64(step) / 1000.0, F64(cutoff))
+  microns = heights.map(z => F64(z) / 1000.0)
+  expected = plain.inspect(microns, F64(step) / 1000.0, F64(cutoff))
   used = if expected.per_length >= 20 { "used" } else { "not used" }
   expect shown.contains(
     "{expected.lengths} × {expected.per_length} {used} of {count}; excluded {expected.start} start, "
@@ -133,10 +134,13 @@ test "the screen agrees with a plain measurement of the file" (seed: u16) {
   }
 
   if figures.ra < 1.1995 {
+    first = plain.inspect(microns, F64(step) / 1000.0, F64(cutoffs[chosen])).figures
     is_shorter = cutoff < cutoffs[chosen]
-    expect shown.contains("NO VERDICT") == is_shorter
-    expect shown.contains("WITHIN LIMIT") != is_shorter
-      and shown.contains("≤ 1.200 µm") != is_shorter
+    is_withheld = shown.contains("NO VERDICT")
+    if is_shorter or (first is some(rough) and rough.ra > 1.2005) { expect is_withheld }
+    if not is_shorter and (first?.ra else 0.0) < 1.1995 { expect not is_withheld }
+    expect shown.contains("WITHIN LIMIT") != is_withheld
+      and shown.contains("≤ 1.200 µm") != is_withheld
   }
 }
 
@@ -318,6 +322,29 @@ test "a feed that's too wide for every cutoff is told how to get a verdict" {
   expect has_finish(shown, "NO VERDICT", 0.616)
   expect line_of(shown, "Finish").ends_with("µm   give --cutoff 8 to judge it")
   expect has_finish(screen_of("part.csv --feed 5 --limit 1.6 --cutoff 8"), "WITHIN LIMIT", 0.616)
+}
+
+// The rough patch is in an excluded end at the 2.5 mm cutoff.
+fn save_part_with_rough_start() {
+  save_part(in_microns, x => wave(x, 0.1, if x < 1.2 { 12.0 } else { 1.0 }))
+}
+
+test "a longer cutoff doesn't pass a part by leaving out its rough patch" {
+  run_as_written()
+  (flags, keys, verdict, ra) = each(
+    ("--limit 1.6", "", "TOO ROUGH", 1.807),
+    ("--limit 1.6", "c", "NO VERDICT", 0.637),
+    ("--limit 1.6", "cccccc", "NO VERDICT", 0.637),
+    ("--limit 1.6 --cutoff 0.8", "c", "NO VERDICT", 0.637),
+    ("--limit 1.6 --cutoff 2.5", "", "WITHIN LIMIT", 0.637),
+    ("--limit 1.9", "c", "WITHIN LIMIT", 0.637),
+    ("--limit 0.6", "c", "TOO ROUGH", 0.637),
+  )
+  save_part_with_rough_start()
+  shown = screen_of("part.csv --feed 0.1 {flags}", keys)
+  expect has_finish(shown, verdict, ra)
+  expect line_of(shown, "Finish").ends_with("µm   too rough at the first cutoff")
+    == (verdict == "NO VERDICT")
 }
 
 // Seven scratches, every 0.4 mm from 0.675 mm. They're 8 µm deep, but for the middle one's 9.

@@ -2,7 +2,7 @@
 import extra/tui { Run, Style }
 import ./bands { Band }
 import ./cursors { Cursors }
-import ./inspection { Caution, Inspection, Percent }
+import ./inspection { Caution, Doubt, Inspection, Percent }
 import ./marks
 import ./roughness
 import ./sampling { Cutoff }
@@ -31,6 +31,10 @@ spec fn is_too_short(found: Inspection) -> Bool {
     or found.cautions().has(:wide_marks)
 }
 
+spec fn was_too_rough(found: Inspection) -> Bool {
+  found.first_measurement is :measured(first) and first.ra > found.job.limit.units
+}
+
 // A small screen loses the last lines, so the cautions come before the verdict that they qualify.
 pub fn findings(found: Inspection) -> List<Line> {
   // The verdict is put into the right words, and so is the cause of the marks.
@@ -40,7 +44,7 @@ pub fn findings(found: Inspection) -> List<Line> {
       result[at],
       if finish.ra > found.job.limit.units {
         "TOO ROUGH"
-      } else if is_too_short(found) {
+      } else if is_too_short(found) or was_too_rough(found) {
         "NO VERDICT"
       } else {
         "WITHIN LIMIT"
@@ -53,6 +57,9 @@ pub fn findings(found: Inspection) -> List<Line> {
   claim if says(result[at], "WITHIN LIMIT") {
     found.cutoff.length >= found.job.first_cutoff().length
   }
+
+  // No other cutoff passes a part that failed at that one.
+  claim if was_too_rough(found) { not says(result[at], "WITHIN LIMIT") }
 
   claim result.last() is some(last)
     and says(last, "FROM THE FEED") == (found.pattern is some(pattern) and pattern.is_from_feed)
@@ -99,9 +106,9 @@ fn line(title: Str, text: Str, style: Style = Style {}, rest: Str = "") -> Line 
 
 fn verdict(found: Inspection) -> Line {
   match found.measurement {
-    :measured(finish) if finish.is_within_limit and found.needs_longer_cutoff() => {
+    :measured(finish) if finish.is_within_limit and found.doubt() is some(doubt) => {
       figures = "Ra {microns(finish.ra)}   Rz {microns(finish.rz)}"
-      line("Finish", "NO VERDICT", warning, "  {figures}   {longer_cutoff_text(found.cutoff)}")
+      line("Finish", "NO VERDICT", warning, "  {figures}   {doubt_text(doubt, found.cutoff)}")
     }
     :measured(finish) => {
       (word, style, sign) = if finish.is_within_limit {
@@ -127,9 +134,10 @@ fn verdict(found: Inspection) -> Line {
   }
 }
 
-table longer_cutoff_text(cutoff: Cutoff) -> Str {
-  :coarsest => "give --cutoff 8 to judge it"
-  else      => "a longer cutoff is needed"
+table doubt_text(doubt: Doubt, cutoff: Cutoff) -> Str {
+  :cutoff_too_short   | :coarsest => "give --cutoff 8 to judge it"
+  :cutoff_too_short   | _         => "a longer cutoff is needed"
+  :too_rough_at_first | _         => "too rough at the first cutoff"
 }
 
 fn caution_text(found: Inspection, caution: Caution) -> Text {
