@@ -1,9 +1,14 @@
 // The fast Fourier transform, so that a long trace with a wide filter takes n log n steps.
 import math { tau }
 
-data Complex { re: F64, im: F64 }
+pub data Complex { re: F64, im: F64 }
 
-fn Complex.times(self, other: Complex) -> Complex {
+// Returns the point that's this many times round the unit circle.
+pub fn Complex.turned(cycles: F64) -> Complex {
+  Complex { re: (tau * cycles).cos(), im: (tau * cycles).sin() }
+}
+
+pub fn Complex.times(self, other: Complex) -> Complex {
   Complex { re: @re * other.re - @im * other.im, im: @re * other.im + @im * other.re }
 }
 
@@ -24,11 +29,34 @@ pub fn convolve(a: [F64], b: [F64]) -> List<F64> {
   product[..count].map(value => value.re / F64(size))
 }
 
-// Returns the magnitude of each frequency from 0 up to half a cycle per sample, in even steps.
+// Returns the Fourier sum at each frequency from 0 up to half a cycle per sample, in even steps.
 // There are at least as many steps as values, so a peak between two whole frequencies shows.
-pub fn magnitudes(values: [F64]) -> List<F64> {
+pub fn half_spectrum(values: [F64]) -> List<Complex> {
   size = power_of_two_from(2 * values.size)
-  spectrum(values, size)[..size / 2 + 1].map(value => value.re.hypot(value.im))
+  var sums = spectrum(values, size)
+  sums.truncate(size / 2 + 1)
+  sums
+}
+
+pub fn magnitudes(values: [F64]) -> List<F64> {
+  half_spectrum(values).map(sum => sum.re.hypot(sum.im))
+}
+
+// Returns the Fourier sum at any one frequency, in cycles per sample. Taking the values in blocks
+// saves working out a sine and a cosine for each.
+pub fn sum_at(frequency: F64, values: [F64]) -> Complex {
+  width = values.size.isqrt() + 1
+  turns = List.filled_by(width, i => Complex.turned(-frequency * F64(i)))
+  (cosines, sines) = (turns.map(turn => turn.re), turns.map(turn => turn.im))
+  var total = Complex { re: 0.0, im: 0.0 }
+  for start in 0..values.size by width {
+    block = values[start..min(start + width, values.size)]
+    (re, im) = (math.dot(block, cosines[..block.size]), math.dot(block, sines[..block.size]))
+    sum = Complex { re, im }.times(Complex.turned(-frequency * F64(start)))
+    total = Complex { re: total.re + sum.re, im: total.im + sum.im }
+  }
+
+  total
 }
 
 fn power_of_two_from(count: Int) -> Size {

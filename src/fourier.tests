@@ -16,3 +16,12 @@ test "a wave peaks at its own frequency" {
   expect levels.size == 65 and levels.find_max_by(level => level) == 16
   expect levels[16].is_near(32.0, 1.0e-9)
 }
+
+test "the sum at one frequency is the spectrum's" (first: i8, rest: List<i8>) {
+  values = ([first] + rest).map(n => F64(n))
+  sums = half_spectrum(values)
+  for i, expected in sums {
+    actual = sum_at(0.5 * F64(i) / F64(sums.size - 1), values)
+    expect actual.re.is_near(expected.re, 1.0e-6) and actual.im.is_near(expected.im, 1.0e-6)
+  }
+}

@@ -71,6 +71,25 @@ fn mean_line(leveled: [F64], at: Int, per_length: Int) -> F64 {
   sum / total
 }
 
+// Returns the period in samples, and the heights, of the sine that leaves the least sum of squares.
+// It tries every fiftieth of a repeat.
+pub fn best_sine(values: [F64]) -> (F64, List<F64>) {
+  var best = (0.0, values.map(_ => 0.0)), least = F64.infinity()
+  for fiftieths in 1..25 * values.size {
+    period = 50.0 * F64(values.size) / F64(fiftieths)
+    c = List.filled_by(values.size, i => (2.0 * pi * F64(i) / period).cos())
+    s = List.filled_by(values.size, i => (2.0 * pi * F64(i) / period).sin())
+    (cc, cs, ss) = (math.dot(c, c), math.dot(c, s), math.dot(s, s))
+    (cz, sz, determinant) = (math.dot(c, values), math.dot(s, values), cc * ss - cs * cs)
+    (a, b) = ((cz * ss - sz * cs) / determinant, (sz * cc - cz * cs) / determinant)
+    heights = List.filled_by(values.size, i => a * c[i] + b * s[i])
+    left = math.sum_of_pairs(values, heights, (value, height) => (value - height).powi(2))
+    if left < least { (best, least) = ((period, heights), left) }
+  }
+
+  best
+}
+
 fn mean(values: [F64]) -> F64 { math.sum(values) / F64(values.size) }
 
 fn range(values: [F64]) -> F64 {
