@@ -24,7 +24,8 @@ pub data Job {
 
 pub fn Job.first_cutoff(self) -> Cutoff { @cutoff else Cutoff.for_feed(@feed.units) }
 
-pub data Pattern { spacing: Nanometers, is_from_feed: Bool, stops: List<Size> }
+// `period` is the spacing in samples, before it's rounded.
+pub data Pattern { spacing: Nanometers, period: F64, is_from_feed: Bool, stops: List<Size> }
 
 pub type Inspection {
   pub readonly trace: Trace,
@@ -138,7 +139,11 @@ fn find_pattern(separated: Bands, layout: Layout, step: F64, job: Job) -> Patter
   found = try marks.find(separated, layout)
   spacing = nearest(found.period * step)
   is_from_feed = marks.matches_feed(spacing, job.feed.units, job.tolerance.units)
-  Pattern { spacing, is_from_feed, stops: found.stops }
+  Pattern { spacing, period: found.period, is_from_feed, stops: found.stops }
+}
+
+pub fn Inspection.used_roughness(self) -> [Nanometers] {
+  @bands.roughness[@layout.head..@layout.used_end()]
 }
 
 // Returns a band's highest point less its lowest, which is Wt for waviness and Rt for roughness.

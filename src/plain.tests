@@ -90,6 +90,16 @@ pub fn best_sine(values: [F64]) -> (F64, List<F64>) {
   best
 }
 
+// Returns the average of marks that are a whole number of samples long, centered and repeated.
+pub fn average_marks(values: [F64], period: Size) -> List<F64> {
+  mark = List.filled_by(period, point => {
+    mean(values.chunks(period).filter_map(one => one.get(point)))
+  })
+
+  center = mean(mark)
+  List.filled_by(values.size, i => mark[i % period] - center)
+}
+
 fn mean(values: [F64]) -> F64 { math.sum(values) / F64(values.size) }
 
 fn range(values: [F64]) -> F64 {
