@@ -1,6 +1,7 @@
 // The state of the viewer, and what the user can do to it.
 import ./bands { Band }
 import ./cursors { Cursors, next_stop }
+import ./diagnosis { Diagnosis, diagnose }
 import ./inspection { Inspection }
 import ./magnification { dots_per_column }
 import ./viewport { Room, Viewport, Window }
@@ -13,7 +14,13 @@ pub type App {
   pub readonly viewport: Viewport = Viewport.new(),
   // The band that's magnified vertically, and that the cursors read their heights from.
   pub readonly band: Band = :roughness,
+  // Whether the causes are shown in place of the marks, the cursors and the scratches.
+  is_explaining: Bool = false,
+  // This is slow to work out on a long trace, so that's only done while it's wanted.
+  pub readonly diagnosis: Diagnosis? = none,
 }
+  // The causes are never those of an earlier cutoff.
+  claim if @is_explaining { @diagnosis == diagnose(@inspection) } else { @diagnosis is none }
   // Each cursor is on a sample of the trace.
   claim @cursors.a < @inspection.trace.heights.size and @cursors.b < @inspection.trace.heights.size
 
@@ -28,7 +35,7 @@ pub type Look = pan(Direction) | widen(Direction) | heighten(Direction) | next_b
 // The ways to move the active cursor.
 pub type Move = column(Direction) | mark(Direction) | scratch(Direction) | end(Direction)
 
-pub type Action = look(Look) | move(Move) | switch_cursor | next_cutoff
+pub type Action = look(Look) | move(Move) | switch_cursor | next_cutoff | explain
 
 pub fn App.new(take name: Text, take found: Inspection) -> App {
   App { name, cursors: first_cursors(found), inspection: Frozen.of(found) }
@@ -49,8 +56,8 @@ pub fn App.apply(edit self, action: Action, room: Room) {
   claim identical(@inspection.trace, old @inspection.trace)
     and @inspection.job == old @inspection.job
 
-  // Panning and magnifying leave the cursors on their samples.
-  claim if action is :look(_) { @cursors == old @cursors }
+  // Panning, magnifying and explaining leave the cursors on their samples.
+  claim if action is :look(_) | :explain { @cursors == old @cursors }
 
   match action {
     :look(change) => @look(change, room)
@@ -60,6 +67,10 @@ pub fn App.apply(edit self, action: Action, room: Room) {
       @reveal_cursor(room)
     }
     :next_cutoff => @use_next_cutoff()
+    :explain => {
+      @is_explaining = not @is_explaining
+      @diagnosis = if @is_explaining { diagnose(@inspection) } else { none }
+    }
   }
 }
 
@@ -99,4 +110,7 @@ fn App.reveal_cursor(edit self, room: Room) {
   if not @window(room).shows(sample) { @viewport.center_on(sample) }
 }
 
-fn App.use_next_cutoff(edit self) { @inspection = Frozen.of(@inspection.at_next_cutoff()) }
+fn App.use_next_cutoff(edit self) {
+  @inspection = Frozen.of(@inspection.at_next_cutoff())
+  if @is_explaining { @diagnosis = diagnose(@inspection) }
+}

@@ -14,7 +14,7 @@ import ./viewport { Room, Window, middle_height }
 pub const min_rows = 3 + rulers.rows
 
 // With fewer rows than this, only the selected band is drawn.
-const rows_for_all_bands = 9 + rulers.rows
+pub const rows_for_all_bands = 9 + rulers.rows
 
 const faint = Style { dim: true }
 const cursor_style = Style { color: :yellow, bold: true }

@@ -347,6 +347,92 @@ test "a longer cutoff doesn't pass a part by leaving out its rough patch" {
     == (verdict == "NO VERDICT")
 }
 
+// The marks of a 0.8 mm nose, in µm.
+fn arcs(x: F64, feed: F64) -> F64 { 625.0 * (x.floor_mod(feed) - feed / 2.0).powi(2) }
+
+// Whether a cause's line has this share, Ra and spacing, to within what the owner allows.
+fn has_cause(shown: Str, title: Str, share: Int, ra: F64, spacing: F64? = none) -> Bool {
+  line = line_of(shown, title)
+  line.cut('%').0.to_int() is some(read)
+    and (read - share).abs() <= 1
+    and agrees(line, "%  Ra ", ra, -30.0, 30.0)
+    and match spacing {
+      some(mm) => figure(line, "µm  every ") is some(apart) and apart.is_near(mm, 0.005 * mm)
+      none => line.ends_with("µm")
+    }
+}
+
+test "plain feed marks are all Feed" {
+  run_as_written()
+  save_part(in_microns, x => arcs(x, 0.2))
+  command = "part.csv --feed 0.2 --limit 1.25"
+  shown = screen_of(command, "w")
+  expect has_finish(shown, "TOO ROUGH", 1.608) and shown.count("H ×") == 3
+  expect line_of(shown, "Samples").starts_with("6 × 800 used")
+  expect line_of(shown, "Feed") == "100%  Ra 1.607 µm  every 0.2000 mm"
+  expect line_of(shown, "Wave") == "none" and line_of(shown, "Rest").starts_with("0%")
+  expect screen_of(command, "ww") == screen_of(command)
+}
+
+test "chatter is told apart from the feed marks" {
+  run_as_written()
+  save_part(in_microns, x => arcs(x, 0.2) + wave(x, 0.53, 2.0))
+  shown = screen_of(part_job, "w")
+  expect has_finish(shown, "TOO ROUGH", 1.793)
+  expect has_cause(shown, "Feed", 73, 1.609, 0.2) and has_cause(shown, "Rest", 0, 0.002)
+  expect line_of(shown, "Wave") == "27%  Ra 1.017 µm  every 0.5300 mm = 2.65 turns"
+}
+
+test "feed marks are found under stronger chatter" {
+  run_as_written()
+  save_part(in_microns, x => arcs(x, 0.2) + wave(x, 0.53, 4.0))
+  expect screen_of(part_job).contains("NOT THE FEED")
+  shown = screen_of(part_job, "w")
+  expect has_cause(shown, "Feed", 41, 1.613, 0.2) and has_cause(shown, "Wave", 59, 2.033, 0.53)
+  expect shown.contains("too short for these marks")
+}
+
+test "feed marks are found under a slow wave" {
+  run_as_written()
+  save_part(in_microns, x => arcs(x, 0.1) + wave(x, 1.1, 5.0))
+  command = "part.csv --feed 0.1 --limit 0.8"
+  expect screen_of(command).contains("no regular spacing")
+  shown = screen_of(command, "w")
+  expect has_cause(shown, "Feed", 17, 0.402, 0.1) and has_cause(shown, "Wave", 83, 0.927, 1.1)
+  expect line_of(shown, "Wave").ends_with("= 11.00 turns")
+}
+
+const strict_job = "part.csv --feed 0.2 --limit 0.3"
+
+test "marks at half or twice the feed aren't Feed" {
+  run_as_written()
+  (spacing, ra, turns) = each((0.1, 0.403, "0.50"), (0.4, 6.047, "2.00"))
+  save_part(in_microns, x => arcs(x, spacing))
+  shown = screen_of(strict_job, "w")
+  expect line_of(shown, "Feed") == "none"
+  expect has_cause(shown, "Wave", 92, ra, spacing)
+  expect line_of(shown, "Wave").ends_with("= {turns} turns")
+}
+
+test "a gouge is all Rest, and so is a flat band" {
+  run_as_written()
+  (depth, rest) = each((40.0, "100%  Ra 0.629 µm"), (0.0, "100%  Ra 0.000 µm"))
+  save_part(in_microns, x => groove(x, 2.5, 0.05, depth))
+  shown = screen_of(strict_job, "w")
+  expect ["Feed", "Wave", "Rest"].map(title => line_of(shown, title)) == ["none", "none", rest]
+}
+
+test "the causes follow the cutoff" {
+  run_as_written()
+  save_part(in_microns, x => arcs(x, 0.2))
+  command = "part.csv --feed 0.2 --limit 0.8"
+  unmeasured = screen_of(command, "wcc")
+  expect unmeasured.contains("NOT MEASURED") and unmeasured == screen_of(command, "cc")
+  shown = screen_of(command, "wcccc")
+  expect shown.contains("cutoff 0.25 mm") and has_finish(shown, "TOO ROUGH", 1.069)
+  expect has_cause(shown, "Feed", 100, 1.068, 0.2)
+}
+
 // Seven scratches, every 0.4 mm from 0.675 mm. They're 8 µm deep, but for the middle one's 9.
 fn save_scratched_part() {
   save_part(in_microns, x => {

@@ -2,12 +2,13 @@
 import extra/tui { Run, Style }
 import ./bands { Band }
 import ./cursors { Cursors }
-import ./inspection { Caution, Doubt, Inspection, Percent }
+import ./diagnosis { Cause, Diagnosis }
+import ./inspection { Caution, Doubt, Inspection, Job, Percent }
 import ./marks
 import ./roughness
 import ./sampling { Cutoff }
 import ./scratches { Scratch }
-import ./units { microns, millimeters }
+import ./units { Nanometers, microns, millimeters }
 
 const good = Style { color: :green, bold: true }
 const bad = Style { color: :red, bold: true }
@@ -37,7 +38,7 @@ spec fn was_too_rough(found: Inspection) -> Bool {
 
 // A small screen loses the last lines, so the cautions come before the verdict that they qualify.
 pub fn findings(found: Inspection) -> List<Line> {
-  // The verdict is put into the right words, and so is the cause of the marks.
+  // The verdict is put into the right words.
   spec at = found.cautions().size
   claim result.size >= at + 2 and match found.measurement {
     :measured(finish) => says(
@@ -61,14 +62,10 @@ pub fn findings(found: Inspection) -> List<Line> {
   // No other cutoff passes a part that failed at that one.
   claim if was_too_rough(found) { not says(result[at], "WITHIN LIMIT") }
 
-  claim result.last() is some(last)
-    and says(last, "FROM THE FEED") == (found.pattern is some(pattern) and pattern.is_from_feed)
-
   var lines = found.cautions()
     .map(caution => line("Caution", caution_text(found, caution), Style { color: :yellow }))
   lines.push(verdict(found))
   lines.push(line("Samples", sample_counts(found)))
-  if found.measurement is :measured(_) { lines.push(marks_line(found)) }
   lines
 }
 
@@ -84,16 +81,19 @@ pub fn readings(found: Inspection, cursors: Cursors, band: Band) -> List<Line> {
 
 fn cursor_line(found: Inspection, cursors: Cursors, band: Band) -> Line {
   distance = found.trace.distance(cursors.samples_apart())
-  turns = (F64(distance) / F64(found.job.feed.units)).to_fixed(2)
   active = cursors.active_sample()
   place = millimeters(found.trace.position(active))
   height = microns(found.bands.heights(band)[active])
   line(
     "Cursors",
-    "{millimeters(distance)} apart = {turns} turns",
+    "{millimeters(distance)} apart = {turns(distance, found.job)}",
     Style { color: :yellow },
     "  {cursors.active.name.upper_ascii()} at {place}, {height}",
   )
+}
+
+fn turns(distance: Nanometers, job: Job) -> Text {
+  "{(F64(distance) / F64(job.feed.units)).to_fixed(2)} turns"
 }
 
 fn line(title: Str, text: Str, style: Style = Style {}, rest: Str = "") -> Line {
@@ -159,7 +159,13 @@ fn sample_counts(found: Inspection) -> Text {
     + "excluded {layout.head} start, {layout.tail} end, {layout.leftover} incomplete"
 }
 
-fn marks_line(found: Inspection) -> Line {
+pub fn marks_line(found: Inspection) -> Line? {
+  // The cause of the marks is put into the right words.
+  claim (result is some(shown) and says(shown, "FROM THE FEED"))
+    == (found.pattern is some(pattern) and pattern.is_from_feed)
+
+  if found.measurement is not :measured(_) { return none }
+
   pattern = found.pattern else return line("Marks", "no regular spacing")
   off = Percent.units(marks.mismatch(pattern.spacing, found.job.feed.units))
   allowed = found.job.tolerance.text().without_trailing_zeros()
@@ -199,4 +205,24 @@ fn no_scratches(found: Inspection) -> Text {
 
 fn depth_and_place(found: Inspection, valley: Scratch) -> Text {
   "{microns(valley.depth)}, at {millimeters(found.trace.position(valley.sample))}"
+}
+
+pub fn explanation(why: Diagnosis, job: Job) -> List<Line> {
+  [
+    line("Feed", feed_text(why.feed)),
+    line("Wave", wave_text(why.wave, job)),
+    line("Rest", cause_text(why.rest)),
+  ]
+}
+
+fn cause_text(cause: Cause) -> Text { "{cause.share}%".pad_start(4) + "  Ra {microns(cause.ra)}" }
+
+fn feed_text(feed: Cause) -> Text {
+  spacing = feed.spacing else return "none"
+  "{cause_text(feed)}  every {millimeters(spacing)}"
+}
+
+fn wave_text(wave: Cause, job: Job) -> Text {
+  spacing = wave.spacing else return "none"
+  "{cause_text(wave)}  every {millimeters(spacing)} = {turns(spacing, job)}"
 }

@@ -27,6 +27,7 @@ const bindings: List<(Key, Action)> = [
   (:char('b'), :look(:next_band)),
   (:char('f'), :look(:fit)),
   (:char('c'), :next_cutoff),
+  (:char('w'), :explain),
 ]
 
 const only_c_measures: Bool =
@@ -46,6 +47,7 @@ const key_help: List<(Text, Text)> = [
   ("[ ]", "pan"),
   ("f", "fit"),
   ("c", "cutoff"),
+  ("w", "why"),
   ("q", "quit"),
 ]
 
@@ -73,15 +75,35 @@ data Plan { chart_top: Size, chart_rows: Size, footer: List<Line> }
 
 // On a small screen, the chart keeps its rows and the end of the footer is lost.
 fn plan(app: App, columns: Size, rows: Size) -> Plan {
-  // The readings don't wrap, since the chart would then change size as a cursor moved.
-  footer = report.findings(app.inspection).flat_map(line => tui.wrap(line, columns))
-    + report.readings(app.inspection, app.cursors, app.band).map(line => cut_to_fit(line, columns))
-    + tui.wrap(help_line(), columns)
+  (findings, help) =
+    (wrapped(report.findings(app.inspection), columns), tui.wrap(help_line(), columns))
+  usual = findings + details(app, columns) + help
+  footer = if app.diagnosis is some(why) {
+    findings + wrapped(report.explanation(why, app.inspection.job), columns) + help
+  } else {
+    usual
+  }
+
+  // The causes may take rows from the chart, but not a band and its magnifications.
+  has_all_bands = rows > chart.rows_for_all_bands + usual.size
+  least = if has_all_bands { chart.rows_for_all_bands } else { chart.min_rows }
   Plan {
-    chart_top: if rows > chart.min_rows + footer.size { 1 } else { 0 },
-    chart_rows: max(rows - 1 - footer.size, min(rows, chart.min_rows)),
+    chart_top: if rows > least + footer.size { 1 } else { 0 },
+    chart_rows: max(rows - 1 - footer.size, min(rows, least)),
     footer,
   }
+}
+
+fn details(app: App, columns: Size) -> List<Line> {
+  marks = report.marks_line(app.inspection).map(line => tui.wrap(line, columns)) else []
+
+  // The readings don't wrap, since the chart would then change size as a cursor moved.
+  marks
+    + report.readings(app.inspection, app.cursors, app.band).map(line => cut_to_fit(line, columns))
+}
+
+fn wrapped(lines: [Line], columns: Size) -> List<Line> {
+  lines.flat_map(line => tui.wrap(line, columns))
 }
 
 // This cuts between words, since part of a number would read as another number.

@@ -359,6 +359,31 @@ test "no figure on the screen changes with magnifying or panning" {
   }
 }
 
+test "w swaps the marks, cursors and scratches for the causes, and back" {
+  app = app_for(demo.shaft())
+  (before, after) = (screen(app, "++m"), screen(app, "++mw"))
+  expect figures(after) == figures(before)[..5] and after.contains("w\u{a0}why")
+  expect ["\nFeed ", "\nWave ", "\nRest "].all(s => after.contains(s) and not before.contains(s))
+  expect screen(app, "++mww") == before and screen(app, "w++mw") == before
+}
+
+test "w changes nothing on a trace that's NOT MEASURED, but stays on for the next cutoff" {
+  app = app_for(demo.shaft())
+  expect screen(app, "wcc") == screen(app, "cc") and screen(app, "ccw") == screen(app, "cc")
+  expect screen(app, "wcccc") == screen(app, "ccccw")
+    and screen(app, "ccwcc") == screen(app, "ccccw")
+}
+
+test "w hides no caution, verdict or magnification on any screen" {
+  size = (each(21, 40, 80), each(1..=40))
+  app = app_for(trace_of(3200, x => surfaces.wave(x, 450.0, 4000.0)), feed: each(0.2, 0.45))
+  (before, after) = (screen(app, "", size), screen(app, "w", size))
+  expect magnifications(after).size >= magnifications(before).size
+  for words in ["Caution", "low.", "lengths.", "TOO", "ROUGH", "incomplete"] {
+    expect after.count(words) >= before.count(words)
+  }
+}
+
 type Few = Int where 0 <= it <= 40
 
 test "any keys work on any trace and any screen" (
