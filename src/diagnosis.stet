@@ -1,7 +1,13 @@
 // Says how much of the roughness each cause accounts for.
 import ./causes
-import ./inspection { Inspection }
-import ./units { Nanometers }
+import ./inspection { Inspection, Job }
+import ./units { Nanometers, per_micron, per_millimeter }
+
+// A sharp tool leaves marks whose Ra, in µm, is this × feed² ÷ nose, with both of those in mm.
+const ideal_factor = 32.1
+
+// Marks that are this many times the ideal call for a look at the tool.
+pub const suspect_multiple = 1.5
 
 // `share` is in percent. The rest has no spacing, and nor does a part that's missing.
 pub data Cause { share: Int, ra: Nanometers, spacing: Nanometers? }
@@ -21,6 +27,13 @@ pub fn diagnose(found: Inspection) -> Diagnosis? {
     wave: Cause { share: wave, ra: ra(parts.wave), spacing: parts.wave_spacing },
     rest: Cause { share: rest, ra: ra(parts.rest), spacing: none },
   }
+}
+
+// Returns the marks' Ra as a multiple of the ideal, to a hundredth, if the nose is known.
+pub fn times_ideal(marks: Cause, job: Job) -> F64? {
+  (feed, nose) = (F64(job.feed.units) / per_millimeter, F64(try job.nose))
+  ideal = ideal_factor * feed * feed / nose * per_micron
+  (100.0 * F64(marks.ra) / ideal).round() / 100.0
 }
 
 fn ra(heights: [Nanometers]) -> Nanometers {

@@ -10,6 +10,7 @@ import ./units { Microns, Millimeters, Nanometers, nearest }
 pub type Feed = Millimeters where 0 < it <= 1000, "must be above 0, and at most 1000 mm"
 pub type Limit = Microns where 0 < it, "must be above 0"
 pub type Depth = Microns where 0 < it, "must be above 0"
+pub type Nose = Decimal(3) where 0 < it <= 100, "must be above 0, and at most 100 mm"
 pub type Percent = Decimal(1)
 pub type Tolerance = Percent where 0 <= it < 100, "must be at least 0, and under 100"
 
@@ -20,6 +21,7 @@ pub data Job {
   tolerance: Tolerance,
   cutoff: Cutoff? = none,  // the drawing's own
   scratch: Depth? = none,  // any deeper valley is a scratch
+  nose: Nose? = none,      // the radius of the tool's nose, in mm
 }
 
 pub fn Job.first_cutoff(self) -> Cutoff { @cutoff else Cutoff.for_feed(@feed.units) }

@@ -8,7 +8,7 @@ import terminal
 import extra/term_ui as ui
 import ./app { App }
 import ./demo
-import ./inspection { Depth, Feed, Inspection, Job, Limit, Tolerance }
+import ./inspection { Depth, Feed, Inspection, Job, Limit, Nose, Tolerance }
 import ./sampling { Cutoff }
 import ./stylus { Trace }
 import ./units
@@ -24,6 +24,7 @@ data Options {
   tolerance: Tolerance = 5,  // how far the marks' spacing may be from the feed, in percent
   cutoff: Text?,             // 0.08, 0.25, 0.8, 2.5 or 8 mm (default: 0.8, or more for a wide feed)
   scratch: Depth?,           // count every valley that's deeper than this as a scratch, in µm
+  nose: Nose?,               // the radius of the tool's nose, in mm
   step: StepMicrons?,        // the µm between samples, for a file of heights alone
   um: Bool,                  // the heights are in µm, for a file that doesn't say so
   demo: Bool,                // show a made-up shaft, turned at 0.2 mm, in place of a file
@@ -38,6 +39,7 @@ Options is cli.Cli {
   tolerance as "--tolerance PERCENT",
   cutoff as "--cutoff MM",
   scratch as "--scratch UM",
+  nose as "--nose MM",
   step as "--step UM"
 }
 
@@ -66,6 +68,7 @@ spec fn is_for(found: Inspection, options: Options) -> Bool {
     and found.job.limit == options.limit
     and found.job.tolerance == options.tolerance
     and found.job.scratch == options.scratch
+    and found.job.nose == options.nose
     and found.cutoff == found.job.first_cutoff()
     and (found.job.cutoff is none) == (options.cutoff is none)
     and match options.cutoff {
@@ -81,6 +84,7 @@ fn read_job(options: Options) -> Job {
     tolerance: options.tolerance,
     cutoff: options.cutoff.map(text => read_cutoff(text)),
     scratch: options.scratch,
+    nose: options.nose,
   }
 }
 

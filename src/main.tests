@@ -162,6 +162,10 @@ test "a bad command line is refused" {
       "{demo_job} --scratch 0",
       "{demo_job} --scratch -1",
       "{demo_job} --scratch 4.0005",
+      "{demo_job} --nose 0",
+      "{demo_job} --nose 101",
+      "{demo_job} --nose 100.001",
+      "{demo_job} --nose 0.8005",
       "part.txt --feed 0.2 --limit 1 --step 0",
     )
   )
@@ -374,12 +378,39 @@ test "plain feed marks are all Feed" {
   expect screen_of(command, "ww") == screen_of(command)
 }
 
+test "--nose compares the feed marks with the ideal" {
+  run_as_written()
+  (nose, words) = each(
+    ("0.8", "1.00 × ideal"),
+    ("1.6", "2.00 × ideal; check the tool"),
+    ("1.194", "1.49 × ideal"),
+    ("1.195", "1.50 × ideal; check the tool"),  // 1.4956, before it's rounded
+    ("0.001", "0.00 × ideal"),
+    ("100", "125.16 × ideal; check the tool"),
+  )
+  save_part(in_microns, x => arcs(x, 0.2))
+  shown = screen_of("part.csv --feed 0.2 --limit 1.25 --nose {nose}", "w")
+  expect line_of(shown, "Feed") == "100%  Ra 1.607 µm  every 0.2000 mm, {words}"
+}
+
+test "--nose changes no other finding" {
+  run_as_written()
+  keys = each("", "s", "c", "cc", "cccc")
+  with_nose = "{demo_job} --nose 0.4"
+  expect screen_of(with_nose, keys) == screen_of(demo_job, keys)
+
+  (before, after) = (screen_of(demo_job, keys + "w"), screen_of(with_nose, keys + "w"))
+  expect after.lines().size == before.lines().size
+  for i, line in before.lines() { expect after.lines()[i].starts_with(line) }
+}
+
 test "chatter is told apart from the feed marks" {
   run_as_written()
   save_part(in_microns, x => arcs(x, 0.2) + wave(x, 0.53, 2.0))
-  shown = screen_of(part_job, "w")
+  shown = screen_of("{part_job} --nose 0.8", "w")
   expect has_finish(shown, "TOO ROUGH", 1.793)
   expect has_cause(shown, "Feed", 73, 1.609, 0.2) and has_cause(shown, "Rest", 0, 0.002)
+  expect line_of(shown, "Feed").ends_with("every 0.2000 mm, 1.00 × ideal")
   expect line_of(shown, "Wave") == "27%  Ra 1.017 µm  every 0.5300 mm = 2.65 turns"
 }
 
@@ -402,7 +433,7 @@ test "feed marks are found under a slow wave" {
   expect line_of(shown, "Wave").ends_with("= 11.00 turns")
 }
 
-const strict_job = "part.csv --feed 0.2 --limit 0.3"
+const strict_job = "part.csv --feed 0.2 --limit 0.3 --nose 0.8"
 
 test "marks at half or twice the feed aren't Feed" {
   run_as_written()

@@ -209,7 +209,7 @@ fn depth_and_place(found: Inspection, valley: Scratch) -> Text {
 
 pub fn explanation(why: Diagnosis, job: Job) -> List<Line> {
   [
-    line("Feed", feed_text(why.feed)),
+    line("Feed", feed_text(why.feed, job)),
     line("Wave", wave_text(why.wave, job)),
     line("Rest", cause_text(why.rest)),
   ]
@@ -217,9 +217,15 @@ pub fn explanation(why: Diagnosis, job: Job) -> List<Line> {
 
 fn cause_text(cause: Cause) -> Text { "{cause.share}%".pad_start(4) + "  Ra {microns(cause.ra)}" }
 
-fn feed_text(feed: Cause) -> Text {
+fn feed_text(feed: Cause, job: Job) -> Text {
   spacing = feed.spacing else return "none"
-  "{cause_text(feed)}  every {millimeters(spacing)}"
+  "{cause_text(feed)}  every {millimeters(spacing)}{ideal_text(feed, job)}"
+}
+
+fn ideal_text(feed: Cause, job: Job) -> Text {
+  times = diagnosis.times_ideal(feed, job) else return ""
+  hint = if times >= diagnosis.suspect_multiple { "; check the tool" } else { "" }
+  ", {times.to_fixed(2)} × ideal{hint}"
 }
 
 fn wave_text(wave: Cause, job: Job) -> Text {
