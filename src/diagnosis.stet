@@ -1,4 +1,5 @@
-// Says how much of the roughness each cause accounts for.
+// Says how much of the roughness each cause accounts for, and what to do about it.
+import ./advice { Advice, advise }
 import ./causes
 import ./inspection { Inspection, Job }
 import ./units { Nanometers, per_micron, per_millimeter }
@@ -12,11 +13,18 @@ pub const suspect_multiple = 1.5
 // `share` is in percent. The rest has no spacing, and nor does a part that's missing.
 pub data Cause { share: Int, ra: Nanometers, spacing: Nanometers? }
 
-pub data Diagnosis { feed: Cause, wave: Cause, rest: Cause }
+pub data Diagnosis { feed: Cause, wave: Cause, rest: Cause, advice: Advice }
 
 pub fn diagnose(found: Inspection) -> Diagnosis? {
   claim (result is not none) == (found.measurement is :measured(_))
   claim if result is some(why) { why.feed.share + why.wave.share + why.rest.share == 100 }
+
+  // A feed or a nose is advised only if marks match the feed, and only one that should be enough.
+  claim if result is some(why) and why.advice is :change(changes) {
+    why.feed.spacing is some(spacing)
+      and causes.is_within_tolerance(spacing, found)
+      and every change in changes { advice.is_sound(change, causes.split(found), found.job) }
+  }
 
   if found.measurement is not :measured(_) { return none }
 
@@ -26,6 +34,7 @@ pub fn diagnose(found: Inspection) -> Diagnosis? {
     feed: Cause { share: feed, ra: ra(parts.feed), spacing: parts.feed_spacing },
     wave: Cause { share: wave, ra: ra(parts.wave), spacing: parts.wave_spacing },
     rest: Cause { share: rest, ra: ra(parts.rest), spacing: none },
+    advice: advise(found, parts, is_wavy: wave > rest),
   }
 }
 

@@ -5,12 +5,12 @@ import ./roughness { Measurement, is_range_of, peak_to_valley }
 import ./sampling { Cutoff, Layout }
 import ./scratches { Scratch }
 import ./stylus { Trace }
-import ./units { Microns, Millimeters, Nanometers, nearest }
+import ./units { DialMillimeters, Microns, Millimeters, Nanometers, nearest }
 
 pub type Feed = Millimeters where 0 < it <= 1000, "must be above 0, and at most 1000 mm"
 pub type Limit = Microns where 0 < it, "must be above 0"
 pub type Depth = Microns where 0 < it, "must be above 0"
-pub type Nose = Decimal(3) where 0 < it <= 100, "must be above 0, and at most 100 mm"
+pub type Nose = DialMillimeters where 0 < it <= 100, "must be above 0, and at most 100 mm"
 pub type Percent = Decimal(1)
 pub type Tolerance = Percent where 0 <= it < 100, "must be at least 0, and under 100"
 

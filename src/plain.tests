@@ -100,6 +100,21 @@ pub fn average_marks(values: [F64], period: Size) -> List<F64> {
   List.filled_by(values.size, i => mark[i % period] - center)
 }
 
+// Returns the highest feed below `feed` whose estimate is within 90% of the limit, with that
+// estimate. It tries every one. `marks` is the part of the band that comes from the feed.
+pub fn highest_feed(band: [F64], marks: [F64], feed: F64, limit: F64) -> (F64, F64)? {
+  var highest: (F64, F64)? = none, new = 20.0
+  while new < feed {
+    ra = mean(
+      List.filled_by(band.size, i => (band[i] + marks[i] * ((new / feed).powi(2) - 1.0)).abs())
+    )
+    if ra <= 0.9 * limit { highest = (new, ra) }
+    new += 5.0
+  }
+
+  highest
+}
+
 fn mean(values: [F64]) -> F64 { math.sum(values) / F64(values.size) }
 
 fn range(values: [F64]) -> F64 {

@@ -1,5 +1,6 @@
 // Puts the findings into words.
 import extra/tui { Run, Style }
+import ./advice { Advice, Change }
 import ./bands { Band }
 import ./cursors { Cursors }
 import ./diagnosis { Cause, Diagnosis }
@@ -212,6 +213,7 @@ pub fn explanation(why: Diagnosis, job: Job) -> List<Line> {
     line("Feed", feed_text(why.feed, job)),
     line("Wave", wave_text(why.wave, job)),
     line("Rest", cause_text(why.rest)),
+    line("Try", advice_text(why.advice), Style { bold: true }),
   ]
 }
 
@@ -231,4 +233,24 @@ fn ideal_text(feed: Cause, job: Job) -> Text {
 fn wave_text(wave: Cause, job: Job) -> Text {
   spacing = wave.spacing else return "none"
   "{cause_text(wave)}  every {millimeters(spacing)} = {turns(spacing, job)}"
+}
+
+fn advice_text(advice: Advice) -> Text {
+  match advice {
+    :no_change => "no change needed"
+    :no_advice => "no advice from this measurement"
+    :change(changes) => changes.map(change => change_text(change)).join(" or ")
+    :find_wave => "no feed to suggest; find the wave's cause"
+    :look_for_damage => "no feed to suggest; look for tearing, damage or a curve"
+  }
+}
+
+fn change_text(change: Change) -> Text {
+  to = if change.setting is :feed {
+    change.to.text()
+  } else {
+    change.to.text().without_trailing_zeros()
+  }
+
+  "{change.setting.name} {to} mm (Ra about {change.estimate} µm)"
 }

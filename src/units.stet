@@ -6,6 +6,9 @@ pub type Nanometers = Int
 pub type Millimeters = Decimal(6)
 pub type Microns = Decimal(3)
 
+// The machine is set no more finely than a µm.
+pub type DialMillimeters = Decimal(3)
+
 pub const per_micron = 1000.0
 pub const per_millimeter = 1_000_000.0
 

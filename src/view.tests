@@ -363,7 +363,9 @@ test "w swaps the marks, cursors and scratches for the causes, and back" {
   app = app_for(demo.shaft())
   (before, after) = (screen(app, "++m"), screen(app, "++mw"))
   expect figures(after) == figures(before)[..5] and after.contains("w\u{a0}why")
-  expect ["\nFeed ", "\nWave ", "\nRest "].all(s => after.contains(s) and not before.contains(s))
+  expect ["\nFeed ", "\nWave ", "\nRest ", "\nTry "].all(
+    s => after.contains(s) and not before.contains(s)
+  )
   expect screen(app, "++mww") == before and screen(app, "w++mw") == before
 }
 
