@@ -1,6 +1,9 @@
 // The fast Fourier transform, so that a long trace with a wide filter takes n log n steps.
 import math { tau }
 
+// This many values take half a megabyte, which fits in a processor's cache.
+const cached_values = 32_768
+
 pub data Complex { re: F64, im: F64 }
 
 // Returns the point that's this many times round the unit circle.
@@ -76,23 +79,39 @@ fn spectrum(values: [F64], size: Size) -> List<Complex> {
 fn transform(edit values: [Complex]) {
   put_in_bit_reversed_order(edit values)
 
-  var half = 1
+  var stages = List<List<Complex>>(), half = 1
   while half < values.size {
-    turns = List.filled_by(half, i => {
+    stages.push(List.filled_by(half, i => {
       angle = -tau * F64(i) / F64(2 * half)
       Complex { re: angle.cos(), im: angle.sin() }
-    })
-
-    for block in 0..values.size / (2 * half) {
-      for i, turn in turns {
-        at = 2 * half * block + i
-        (even, odd) = (values[at], values[at + half].times(turn))
-        values[at] = Complex { re: even.re + odd.re, im: even.im + odd.im }
-        values[at + half] = Complex { re: even.re - odd.re, im: even.im - odd.im }
-      }
-    }
+    }))
 
     half *= 2
+  }
+
+  // Each piece goes through all of its stages while it's in the cache.
+  piece = min(values.size, cached_values)
+  for start in 0..values.size by piece {
+    for turns in stages {
+      if turns.size < piece { join_halves(edit values[start..start + piece], turns) }
+    }
+  }
+
+  for turns in stages {
+    if turns.size >= piece { join_halves(edit values, turns) }
+  }
+}
+
+// Joins each two neighboring transforms, which are as long as `turns`, into one.
+fn join_halves(edit values: [Complex], turns: [Complex]) {
+  half = turns.size
+  for block in 0..values.size / (2 * half) {
+    for i, turn in turns {
+      at = 2 * half * block + i
+      (even, odd) = (values[at], values[at + half].times(turn))
+      values[at] = Complex { re: even.re + odd.re, im: even.im + odd.im }
+      values[at + half] = Complex { re: even.re - odd.re, im: even.im - odd.im }
+    }
   }
 }
 

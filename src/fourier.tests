@@ -25,3 +25,12 @@ test "the sum at one frequency is the spectrum's" (first: i8, rest: List<i8>) {
     expect actual.re.is_near(expected.re, 1.0e-6) and actual.im.is_near(expected.im, 1.0e-6)
   }
 }
+
+test "a transform that's done in pieces has the right sums" {
+  values = List.filled_by(cached_values + 1000, i => F64(i * i % 101))
+  sums = half_spectrum(values)
+  for i in 0..sums.size by 4099 {
+    expected = sum_at(0.5 * F64(i) / F64(sums.size - 1), values)
+    expect sums[i].re.is_near(expected.re, 1.0e-4) and sums[i].im.is_near(expected.im, 1.0e-4)
+  }
+}
