@@ -67,6 +67,17 @@ play(["long.csv", "--feed", "0.1", "--limit", "1.6"], [
     ("s", ["1 of 1", "B at 2.0750 mm"]),
     ("+++++", ["H ×10 "]),
     ("c", ["39 × 25000 used of 1000000"]),
+    ("w", ["no change needed"]),
+])
+
+# Marks under a stronger wave, from a feed that has hundreds of lower ones to try.
+with open("chatter.txt", "w") as file:
+    for i in range(1_000_000):
+        x = i / 1000
+        file.write(f"{3 * math.sin(math.tau * x / 3.9) + 4 * math.sin(math.tau * x / 0.53):.3f}\n")
+play(["chatter.txt", "--um", "--step", "1", "--feed", "3.9", "--limit", "2.85", "--nose", "0.2"], [
+    ("", ["TOO ROUGH", "NOT THE FEED"]),
+    ("w", ["every 3.9000 mm", "every 0.5300 mm", "feed 1.8", "or nose 1.2 mm"]),
 ])
 
 # As many scratches as a million samples can hold.
@@ -75,4 +86,5 @@ with open("teeth.txt", "w") as file:
 play(["teeth.txt", "--um", "--step", "0.1", "--feed", "0.1", "--limit", "1.6", "--scratch", "0.5"], [
     ("", ["496000 found"]),
     ("s", ["1 of 496000"]),
+    ("w", ["100%", "no change needed"]),
 ])
