@@ -38,8 +38,8 @@ pub fn split(found: Inspection) -> Split {
   }
 
   band = found.used_roughness()
-  period = feed_period(band, found)
-  feed = if period is some(samples) { average_marks(band, samples) } else { band.map(_ => 0) }
+  repeat = feed_repeat(band, found)
+  feed = if repeat is some(marks) { average_marks(band, marks.period) } else { band.map(_ => 0) }
   left = difference(band, feed)
   fit = notable_wave(left, band)
   wave = if fit is some(best) { best.heights() } else { band.map(_ => 0) }
@@ -47,8 +47,8 @@ pub fn split(found: Inspection) -> Split {
     rest: difference(left, wave),
     feed,
     wave,
-    feed_spacing: period.map(samples => spacing_of(samples, found)),
-    wave_spacing: fit.map(best => spacing_of(best.period(), found)),
+    feed_spacing: repeat?.spacing,
+    wave_spacing: fit.map(best => repeat_of(best, found).spacing),
   }
 }
 
@@ -57,7 +57,12 @@ pub spec fn is_within_tolerance(spacing: Int, found: Inspection) -> Bool {
   1000 * max(spacing - feed, feed - spacing) <= feed * found.job.tolerance.units
 }
 
-fn spacing_of(period: F64, found: Inspection) -> Nanometers { nearest(period * found.trace.step) }
+// `period` is the spacing in samples.
+data Repeat { period: F64, spacing: Nanometers }
+
+fn repeat_of(wave: Sine, found: Inspection) -> Repeat {
+  Repeat { period: wave.period(), spacing: nearest(wave.period() * found.trace.step) }
+}
 
 fn difference(a: [Nanometers], b: [Nanometers]) -> List<Nanometers> {
   require a.size == b.size
@@ -65,23 +70,27 @@ fn difference(a: [Nanometers], b: [Nanometers]) -> List<Nanometers> {
   List.filled_by(a.size, i => a[i] - b[i])
 }
 
-// Returns the number of samples from one feed mark to the next.
-fn feed_period(band: [Nanometers], found: Inspection) -> F64? {
-  if found.pattern is some(pattern) and pattern.is_from_feed { return pattern.period }
+// Returns how far apart the feed marks are.
+fn feed_repeat(band: [Nanometers], found: Inspection) -> Repeat? {
+  claim if result is some(repeat) { is_within_tolerance(repeat.spacing, found) }
+
+  if found.pattern is some(pattern) and pattern.is_from_feed {
+    return Repeat { period: pattern.period, spacing: pattern.spacing }
+  }
 
   best = try sine.best_fit(band)
-  if best.is_wave_of(band) and spans_turns(1, best, found) { return best.period() }
+  strongest = repeat_of(best, found)
+  if best.is_wave_of(band) and strongest.spans_turns(1, found) { return strongest }
 
   // Marks at twice the feed have a harmonic at the feed, which is what their sine would leave.
-  if spans_turns(2, best, found) { return none }
+  if strongest.spans_turns(2, found) { return none }
 
-  hidden = try sine.wave_of(difference(band, best.heights()))
-  if spans_turns(1, hidden, found) { hidden.period() } else { none }
+  hidden = repeat_of(try sine.wave_of(difference(band, best.heights())), found)
+  if hidden.spans_turns(1, found) { hidden } else { none }
 }
 
-fn spans_turns(turns: Int, wave: Sine, found: Inspection) -> Bool {
-  spacing = spacing_of(wave.period(), found)
-  matches_feed(spacing, turns * found.job.feed.units, found.job.tolerance.units)
+fn Repeat.spans_turns(self, turns: Int, found: Inspection) -> Bool {
+  matches_feed(@spacing, turns * found.job.feed.units, found.job.tolerance.units)
 }
 
 fn notable_wave(left: [Nanometers], band: [Nanometers]) -> Sine? {

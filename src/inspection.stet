@@ -192,7 +192,7 @@ pub fn Inspection.doubt(self) -> Doubt? {
   if @needs_longer_cutoff() { return :cutoff_too_short }
 
   // A longer cutoff has longer ends, which can leave out a rough patch.
-  if @first_measurement is :measured(first) and not first.is_within_limit {
+  if @first_measurement is :measured(first) and first.ra > @job.limit.units {
     return :too_rough_at_first
   }
 
