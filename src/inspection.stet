@@ -198,3 +198,16 @@ pub fn Inspection.doubt(self) -> Doubt? {
 
   none
 }
+
+// Giving the tool's nose changes no finding.
+pub proof fn nose_changes_nothing(trace: Trace, job: Job, nose: Nose, cutoff: Cutoff) {
+  claim if Inspection.new(copy trace, job, cutoff) returns without
+      and Inspection.new(copy trace, Job { ..job, nose }, cutoff) returns given {
+    given.bands == without.bands
+      and given.measurement == without.measurement
+      and given.first_measurement == without.first_measurement
+      and identical(given.pattern, without.pattern)
+      and given.scratches == without.scratches
+      and given.deepest_valley == without.deepest_valley
+  }
+}
