@@ -33,7 +33,7 @@
 - The cursors start on two neighboring marks, or at the trace's ends if it has no marks. A mark's stop is its crest, or its floor if the floors are far more evenly spaced, as with grooves. Jumps go round from the last mark or scratch to the first. A band that's too tall slides to keep the active cursor in view.
 - A short terminal shows only the selected band, and then loses the lines below it, from the bottom. The cautions are above the verdict, so it's lost before they are.
 - NO VERDICT ends `too rough at the first cutoff` only where it would otherwise read WITHIN LIMIT. If the cutoff is also too short, it ends `a longer cutoff is needed`, or at 8 mm `give --cutoff 8 to judge it`.
-- `w` stays on or off as the cutoff changes, and can be switched while the trace is NOT MEASURED. The chart gives up rows for its lines, but never a band: the heading and then the last lines are lost first.
+- `w` stays on or off as the cutoff changes, and can be switched while the trace is NOT MEASURED. The chart gives up rows for its lines, so a fitted band may be magnified less. It never gives up a band: the heading and then the last lines are lost first.
 - The best-fitting sine is the least-squares one of any spacing, with no offset. So what a curve leaves in the band can be the best sine, and then there's no wave. Its repeats are counted to a hundredth.
 - The shares are rounded down, and the points that are left go to the parts that lost most. Try compares Wave's and Rest's as they're shown. A part's Ra is rounded to the nearest nanometer.
 - The ideal Ra, Wave's turns and the estimates use the feed that I gave, and not the spacing that was found.
