@@ -1,10 +1,11 @@
 # Notes
 
 ## Open questions
-- **Can Try advise a feed when Marks doesn't say FROM THE FEED?** It can. Rule 12 takes marks to match the feed whenever the Feed line has a spacing, which may have been found under a stronger wave.
+- **Should a stretch's Ra count samples in an unreliable end or the incomplete length?** It doesn't. The stretch runs from cursor to cursor, but rule 1 and SPEC.md keep those samples out of roughness. The line still gives both cursors' positions, its count is of the samples that are left, and with none left it reads `not measured`.
+- **Should a stretch have to hold whole sampling lengths?** It needn't. Rule 1 is taken to allow any sample that's in one of the trace's complete lengths, so that a patch shorter than a cutoff can be measured.
 
 ## Rules that must always hold
-1. My roughness figure comes from complete sampling lengths only, and never from the unreliable ends.
+1. My roughness figure comes from complete sampling lengths only, and never from the unreliable ends. A stretch's Ra uses no other samples either.
 2. Every sample is accounted for: the counts shown as used and as excluded add up to my trace.
 3. A part that's over the drawing's limit is never called good, and a trace that can't be measured gets no verdict.
 4. Marks are blamed on my tool's advance only when their spacing matches it within tolerance.
@@ -15,9 +16,11 @@
 9. Pressing `c` never gets me WITHIN LIMIT at a shorter cutoff than I started with.
 10. With `--scratch`, every valley between the ends that's deeper than I asked is listed once, and no other is. A trace that's NOT MEASURED lists none.
 11. A longer cutoff never gets me WITHIN LIMIT for a part that's TOO ROUGH at the one that I started with.
-12. I'm advised a feed or nose only when marks match my feed, and only one whose estimate is at most 90% of my limit.
+12. I'm advised a feed or nose only when marks match my feed, and only one whose estimate is at most 90% of my limit. Marks match whenever the Feed line has a spacing, whatever the Marks line says.
 13. Feed, Wave and Rest add up to the roughness at every used sample, and their shares to 100%.
 14. Neither `w` nor `--nose` changes another finding, or hides a caution or magnification.
+15. Neither `r` nor moving a cursor changes the Finish or Samples line, a caution or the advice.
+16. A stretch reads the same whichever cursor is on the left, and whichever band is selected.
 
 ## Other rules
 - The limit is on Ra over all the complete sampling lengths together. Rz is shown but not judged, and the standard's 16% rule isn't applied.
@@ -34,6 +37,7 @@
 - A short terminal shows only the selected band, and then loses the lines below it, from the bottom. The cautions are above the verdict, so it's lost before they are.
 - NO VERDICT ends `too rough at the first cutoff` only where it would otherwise read WITHIN LIMIT. If the cutoff is also too short, it ends `a longer cutoff is needed`, or at 8 mm `give --cutoff 8 to judge it`.
 - `w` stays on or off as the cutoff changes, and can be switched while the trace is NOT MEASURED. The chart gives up rows for its lines, so a fitted band may be magnified less. It never gives up a band: the heading and then the last lines are lost first.
+- Like Cursors, the Stretch line is cut between words on a narrow terminal, and `w` doesn't hide it while the trace is NOT MEASURED. One sample is enough for an Ra, which reads `from 1 sample`.
 - The best-fitting sine is the least-squares one of any spacing, with no offset. So what a curve leaves in the band can be the best sine, and then there's no wave. Its repeats are counted to a hundredth.
 - The shares are rounded down, and the points that are left go to the parts that lost most. Try compares Wave's and Rest's as they're shown. A part's Ra is rounded to the nearest nanometer.
 - The ideal Ra, Wave's turns and the estimates use the feed that I gave, and not the spacing that was found.
