@@ -59,10 +59,28 @@ pub fn measure(heights: [Nanometers], layout: Layout, limit: Nanometers) -> Meas
 }
 
 fn measured(used: [Nanometers], layout: Layout, limit: Nanometers) -> Measurement {
-  // Rounding up means that the figure on the screen is over the limit just when the part is.
-  ra = used.sum(z => z.abs()).ceil_div(used.size)
+  ra = mean_deviation(used)
   rz = sum_of_ranges(used, layout.per_length, layout.lengths).ceil_div(layout.lengths)
   :measured(Roughness { ra, rz, is_within_limit: ra <= limit })
+}
+
+// The Ra of a part of the trace, and how many samples it rests on.
+pub data Stretch { ra: Nanometers, samples: Size }
+
+// Measures the samples `from..to` of the roughness band. Those in an unreliable end or an
+// incomplete length are left out, as they are for the whole part.
+pub fn measure_stretch(heights: [Nanometers], layout: Layout, from: Size, to: Size) -> Stretch? {
+  require heights.size == layout.total
+
+  (start, end) = (max(from, layout.head), min(to, layout.used_end()))
+  if not can_measure(layout) or start >= end { return none }
+
+  Stretch { ra: mean_deviation(heights[start..end]), samples: end - start }
+}
+
+// This is Ra. Rounding up means that the figure in Finish is over the limit just when the part is.
+fn mean_deviation(heights: [Nanometers]) -> Nanometers {
+  heights.sum(z => z.abs()).ceil_div(heights.size)
 }
 
 fn sum_of_ranges(used: [Nanometers], per_length: Size, lengths: Size) -> Nanometers {

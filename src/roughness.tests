@@ -33,3 +33,24 @@ test "there's no verdict without a complete, finely sampled length" {
   expect measure(List.filled(1599, 0), Layout.new(1599, 800), 1600) == :too_short
   expect measure(List.filled(1000, 0), Layout.new(1000, 19), 1600) == :too_coarse
 }
+
+test "a stretch has its first sample but not its last, and its Ra is rounded up" {
+  heights = List.filled(20, 9000) + [-300, 100, 0] + List.filled(44, 9000)
+  expect measure_stretch(heights, Layout.new(67, 20), 20, 23) == Stretch { ra: 134, samples: 3 }
+  expect measure_stretch(heights, Layout.new(67, 20), 20, 21) == Stretch { ra: 300, samples: 1 }
+}
+
+test "a stretch leaves out the unreliable ends and the incomplete length" (excluded: i32) {
+  heights = List.filled(10, Int(excluded)) + List.filled(40, -200) + List.filled(17, Int(excluded))
+  (from, to, samples) = each((0, 66, 40), (9, 11, 1), (49, 51, 1), (30, 55, 20))
+  expect measure_stretch(heights, Layout.new(67, 20), from, to) == Stretch { ra: 200, samples }
+}
+
+test "a stretch with no sample in a complete length has no Ra" {
+  (from, to) = each((30, 30), (0, 10), (50, 57), (57, 66))
+  expect measure_stretch(List.filled(67, 200), Layout.new(67, 20), from, to) is none
+}
+
+test "no stretch has an Ra if the trace is too short or too coarse" {
+  expect measure_stretch(List.filled(1599, 200), Layout.new(1599, each(800, 19)), 0, 1598) is none
+}
