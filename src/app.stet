@@ -14,6 +14,8 @@ pub type App {
   pub readonly viewport: Viewport = Viewport.new(),
   // The band that's magnified vertically, and that the cursors read their heights from.
   pub readonly band: Band = :roughness,
+  // Whether the Ra between the cursors is shown in place of their distance.
+  pub readonly shows_stretch: Bool = false,
   // Whether the causes are shown in place of the marks, the cursors and the scratches.
   is_explaining: Bool = false,
   // This is slow to work out on a long trace, so that's only done while it's wanted.
@@ -35,7 +37,7 @@ pub type Look = pan(Direction) | widen(Direction) | heighten(Direction) | next_b
 // The ways to move the active cursor.
 pub type Move = column(Direction) | mark(Direction) | scratch(Direction) | end(Direction)
 
-pub type Action = look(Look) | move(Move) | switch_cursor | next_cutoff | explain
+pub type Action = look(Look) | move(Move) | switch_cursor | next_cutoff | explain | switch_stretch
 
 pub fn App.new(take name: Text, take found: Inspection) -> App {
   App { name, cursors: first_cursors(found), inspection: Frozen.of(found) }
@@ -71,6 +73,7 @@ pub fn App.apply(edit self, action: Action, room: Room) {
       @is_explaining = not @is_explaining
       @diagnosis = if @is_explaining { diagnose(@inspection) } else { none }
     }
+    :switch_stretch => @shows_stretch = not @shows_stretch
   }
 }
 

@@ -10,6 +10,8 @@ pub fn Cursors.sample(self, cursor: Cursor) -> Size {
 
 pub fn Cursors.active_sample(self) -> Size { @sample(@active) }
 
+pub fn Cursors.left_and_right(self) -> (Size, Size) { (min(@a, @b), max(@a, @b)) }
+
 pub fn Cursors.samples_apart(self) -> Size { (@b - @a).abs() }
 
 pub fn Cursors.switch(edit self) {

@@ -564,6 +564,102 @@ test "a chamfer in an excluded end doesn't make a straight part look tilted or w
   expect agrees(shown, "Wt ", 1.481, -3.0, 3.0) and has_finish(shown, "WITHIN LIMIT", 0.645)
 }
 
+// A shaft that's torn from 2 to 2.8 mm. Each nick is one sample, for `s` to put a cursor on.
+fn save_torn_part(nicks: [Int] = [1200, 2000, 2800, 4400], origin_microns: Int = 0) {
+  rows = List.filled_by(5601, i => {
+    height = wave(F64(i), 100.0, if 2000 <= i < 2800 { 3.0 } else { 1.0 })
+    nick = if nicks.has(i) { 10.0 } else { 0.0 }
+    "{origin_microns + i}e-3,{(height - nick).to_fixed(7)}\n"
+  })
+
+  Fs.files["part.csv"] = concat([in_microns, "\n", rows.join("")])
+}
+
+const torn_job = "part.csv --feed 0.1 --limit 1 --scratch 5"
+const around_tear = "sss ss"
+
+// Whether the Stretch line has these positions and this count, with an Ra that's within 3 nm.
+fn has_stretch(shown: Str, positions: Str, ra: F64, samples: Int) -> Bool {
+  line = line_of(shown, "Stretch")
+  line.starts_with("{positions} mm  Ra ")
+    and agrees(line, "Ra ", ra, -3.0, 3.0)
+    and line.ends_with(" µm from {samples} samples")
+}
+
+test "r swaps the Cursors line for a torn patch's Ra, and back" {
+  run_as_written()
+  save_torn_part()
+  (before, shown) = (screen_of(torn_job, around_tear), screen_of(torn_job, around_tear + "r"))
+  expect shown == before.replace(
+    "Cursors  {line_of(before, "Cursors")}",
+    "Stretch  2.0000 to 2.8000 mm  Ra 1.918 µm from 800 samples",
+  )
+  expect has_finish(shown, "WITHIN LIMIT", 0.858) and shown.count("H ×") == 3
+  expect ["\nSamples ", "\nMarks ", "\nStretch ", "\nScratch ", "r\u{a0}stretch"].all(
+    s => shown.contains(s)
+  )
+  expect screen_of(torn_job, around_tear + "rr") == before
+}
+
+test "the band, the magnifications and panning don't change a stretch" {
+  run_as_written()
+  save_torn_part()
+  shown = screen_of(torn_job, around_tear + "r" + each("b", "bb", "+", "]", "\x1b[A", "b+]\x1b[A"))
+  expect line_of(shown, "Stretch") == "2.0000 to 2.8000 mm  Ra 1.918 µm from 800 samples"
+}
+
+test "a stretch follows the cursors, whichever is on the left" {
+  run_as_written()
+  (keys, positions, ra, samples) = each(
+    ("sss ssrS", "1.2000 to 2.8000", 1.286, 1600),
+    ("ss sr", "1.2000 to 2.0000", 0.653, 800),
+    ("s ssr", "1.2000 to 2.0000", 0.653, 800),
+    ("ssss sr", "1.2000 to 4.4000", 0.965, 3200),
+  )
+  save_torn_part()
+  expect has_stretch(screen_of(torn_job, keys), positions, ra, samples)
+}
+
+test "two cursors on one sample have no stretch to measure" {
+  run_as_written()
+  save_torn_part()
+  expect line_of(screen_of(torn_job, "s sr"), "Stretch") == "1.2000 to 1.2000 mm  not measured"
+}
+
+test "a stretch follows the cutoff" {
+  run_as_written()
+  save_torn_part([1250, 3750])
+  keys = each("ss scr", "ss src")
+  expect has_stretch(screen_of(torn_job, keys), "1.2500 to 3.7500", 1.049, 2500)
+  shown = screen_of(torn_job, keys + "c")
+  expect shown.contains("Finish   NOT MEASURED")
+  expect line_of(shown, "Stretch") == "1.2500 to 3.7500 mm  not measured"
+}
+
+test "w hides the Stretch line, and r can be switched meanwhile" {
+  run_as_written()
+  save_torn_part()
+  shown = screen_of(torn_job, around_tear + "rw")
+  expect ["\nFeed ", "\nWave ", "\nRest ", "\nTry "].all(s => shown.contains(s))
+  expect not shown.contains("Stretch") and shown == screen_of(torn_job, around_tear + "w")
+  expect screen_of(torn_job, around_tear + "rww") == screen_of(torn_job, around_tear + "r")
+  expect screen_of(torn_job, around_tear + "rwwwrw") == screen_of(torn_job, around_tear)
+}
+
+test "a stretch's positions are the file's own" {
+  run_as_written()
+  save_torn_part(origin_microns: 12_000)
+  expect has_stretch(screen_of(torn_job, around_tear + "r"), "14.0000 to 14.8000", 1.918, 800)
+}
+
+test "a stretch from end to end has the Ra in Finish, from the samples that are used" {
+  run_as_written()
+  save_torn_part()
+  shown = screen_of(torn_job, "r\x1b[F \x1b[H")
+  expect shown.contains("WITHIN LIMIT  Ra 0.858 µm") and shown.contains("6 × 800 used")
+  expect line_of(shown, "Stretch") == "0.0000 to 5.6000 mm  Ra 0.858 µm from 4800 samples"
+}
+
 test "Ctrl-C isn't a success" {
   run_as_written()
   Env.arguments = words(demo_job)

@@ -6,7 +6,7 @@ import ./cursors { Cursors }
 import ./diagnosis { Cause, Diagnosis }
 import ./inspection { Caution, Doubt, Inspection, Job, Percent }
 import ./marks
-import ./roughness
+import ./roughness { Stretch }
 import ./sampling { Cutoff }
 import ./scratches { Scratch }
 import ./units { Nanometers, microns, millimeters }
@@ -71,8 +71,19 @@ pub fn findings(found: Inspection) -> List<Line> {
 }
 
 // These lines change as the cursors move.
-pub fn readings(found: Inspection, cursors: Cursors, band: Band) -> List<Line> {
-  var lines: List<Line> = [cursor_line(found, cursors, band)]
+pub fn readings(
+  found: Inspection,
+  cursors: Cursors,
+  band: Band,
+  shows_stretch: Bool,
+) -> List<Line> {
+  first = if shows_stretch {
+    stretch_line(found, cursors)
+  } else {
+    cursor_line(found, cursors, band)
+  }
+
+  var lines: List<Line> = [first]
   if found.measurement is :measured(_) {
     lines.push(line("Scratch", scratch_text(found, cursors.active_sample())))
   }
@@ -91,6 +102,20 @@ fn cursor_line(found: Inspection, cursors: Cursors, band: Band) -> Line {
     Style { color: :yellow },
     "  {cursors.active.name.upper_ascii()} at {place}, {height}",
   )
+}
+
+fn stretch_line(found: Inspection, cursors: Cursors) -> Line {
+  (left, right) = cursors.left_and_right()
+  from = millimeters(found.trace.position(left)).trim_suffix(" mm")
+  to = millimeters(found.trace.position(right))
+  stretch = roughness.measure_stretch(found.bands.roughness, found.layout, left, right)
+  line("Stretch", "{from} to {to}", Style { color: :yellow }, "  {stretch_text(stretch)}")
+}
+
+fn stretch_text(stretch: Stretch?) -> Text {
+  measured = stretch else return "not measured"
+  noun = if measured.samples == 1 { "sample" } else { "samples" }
+  "Ra {microns(measured.ra)} from {measured.samples} {noun}"
 }
 
 fn turns(distance: Nanometers, job: Job) -> Text {

@@ -27,6 +27,7 @@ const bindings: List<(Key, Action)> = [
   (:char('b'), :look(:next_band)),
   (:char('f'), :look(:fit)),
   (:char('c'), :next_cutoff),
+  (:char('r'), :switch_stretch),
   (:char('w'), :explain),
 ]
 
@@ -47,6 +48,7 @@ const key_help: List<(Text, Text)> = [
   ("[ ]", "pan"),
   ("f", "fit"),
   ("c", "cutoff"),
+  ("r", "stretch"),
   ("w", "why"),
   ("q", "quit"),
 ]
@@ -98,8 +100,8 @@ fn details(app: App, columns: Size) -> List<Line> {
   marks = report.marks_line(app.inspection).map(line => tui.wrap(line, columns)) else []
 
   // The readings don't wrap, since the chart would then change size as a cursor moved.
-  marks
-    + report.readings(app.inspection, app.cursors, app.band).map(line => cut_to_fit(line, columns))
+  readings = report.readings(app.inspection, app.cursors, app.band, app.shows_stretch)
+  marks + readings.map(line => cut_to_fit(line, columns))
 }
 
 fn wrapped(lines: [Line], columns: Size) -> List<Line> {
