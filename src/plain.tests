@@ -38,6 +38,22 @@ pub fn inspect(heights: [F64], step: F64, cutoff: F64) -> Expected {
   }
 }
 
+// Returns the Ra between two cursors, and how many samples it rests on.
+pub fn stretch(heights: [F64], step: F64, cutoff: F64, a: Int, b: Int) -> (F64, Int)? {
+  whole = inspect(heights, step, cutoff)
+  if whole.figures is none { return none }
+
+  leveled = List.filled_by(heights.size, i => heights[i] - whole.tilt * step * F64(i) / 1000.0)
+  var distances = List<F64>()
+  for i in whole.start..heights.size - whole.end - whole.incomplete {
+    if a <= i < b or b <= i < a {
+      distances.push((leveled[i] - mean_line(leveled, i, whole.per_length)).abs())
+    }
+  }
+
+  if distances.is_empty() { none } else { (mean(distances), distances.size) }
+}
+
 fn slope(heights: [F64]) -> F64 {
   var x = 0.0, z = 0.0, xx = 0.0, xz = 0.0
   for i, height in heights {

@@ -3,6 +3,7 @@ import random
 import ./bands { Band }
 import ./demo
 import ./inspection { Feed, Inspection, Job, Limit }
+import ./plain
 import ./sampling { Cutoff }
 import ./stylus { Height, Step, Trace }
 import ./surfaces { ground, trace_of }
@@ -384,6 +385,90 @@ test "w hides no caution, verdict or magnification on any screen" {
   for words in ["Caution", "low.", "lengths.", "TOO", "ROUGH", "incomplete"] {
     expect after.count(words) >= before.count(words)
   }
+}
+
+fn stretch_line(shown: Str) -> Text {
+  shown.lines().first_where(line => line.starts_with("Stretch")) else panic("there's no stretch")
+}
+
+const cursor_keys: List<Text> = [
+  " ",
+  " ",
+  left,
+  right,
+  right.repeat(7),
+  home,
+  end,
+  "m",
+  "M",
+  "s",
+  "S",
+]
+
+fn drawn_keys(edit rng: random.Rng, keys: [Text]) -> Text {
+  List.filled_by(8, _ => keys[rng.below(keys.size)]).join("")
+}
+
+test "the Stretch line agrees with a plain measurement, after any keys" (seed: u16) {
+  var rng = random.new(seed)
+  count = 20 + rng.below(300)
+  heights = surfaces.added(ground(count, seed, 2.0, 1200.0), surfaces.surface(count, x => 40.0 * x))
+  job = Job { feed: 0.2, limit: 1.6, tolerance: 5, scratch: 0.5 }
+  var app = app_with(Trace { step: 25_000.0, heights }, job)
+  var session = ui.Session.new((80, 24))
+  session.send_keys(
+    "r" + drawn_keys(edit rng, cursor_keys) + drawn_keys(edit rng, look_keys + ["b", "c"])
+  )
+  frame = session.render((edit provider) => with ui.View = edit provider { show(edit app) })
+
+  (a, b) = (app.cursors.a, app.cursors.b)
+  (from, to) = (0.025 * F64(min(a, b)), 0.025 * F64(max(a, b)))
+  line = stretch_line(frame.text())
+  reading = line.strip_prefix("Stretch  {from.to_fixed(4)} to {to.to_fixed(4)} mm  ")
+    else panic("the positions are wrong")
+  microns = heights.map(z => F64(z) / 1000.0)
+  some((ra, samples)) = plain.stretch(
+    microns,
+    25.0,
+    F64(app.inspection.cutoff.length) / 1000.0,
+    a,
+    b,
+  ) else {
+    expect reading == "not measured"
+    return
+  }
+
+  // Each height is rounded by up to half a nanometer, and Ra is then rounded up.
+  expect reading.trim_prefix("Ra ").cut(' ').0.to_float() is some(read)
+    and -0.5 <= 1000.0 * (read - ra) <= 1.5
+  expect reading.contains(" µm from {samples} sample")
+}
+
+test "a stretch can be a single sample" {
+  shown = screen(app_for(demo.shaft()), "rM" + "+".repeat(20) + right)
+  expect stretch_line(shown).starts_with("Stretch  0.4700 to 0.4710 mm  Ra ")
+  expect stretch_line(shown).ends_with(" µm from 1 sample")
+}
+
+test "neither r nor moving a cursor changes the verdict, the counts, a caution or the advice" {
+  app = app_for(demo.shaft())
+  var rng = random.new(each(0..10))
+  (before, after) =
+    (screen(app, "cw"), screen(app, "cr" + drawn_keys(edit rng, cursor_keys + ["r"]) + "w"))
+  expect ["\nCaution ", "\nFinish ", "\nSamples ", "\nTry      feed "].all(s => before.contains(s))
+  expect after.cut_text("\nCaution ").1 == before.cut_text("\nCaution ").1
+}
+
+test "r changes no line but Cursors, on any screen" {
+  size = (each(21, 40, 80), each(1..=40))
+  app = app_for(trace_of(2000, x => x))
+  (before, after) = (screen(app, "", size), screen(app, "r", size))
+  expect after.lines().map(line => if line.starts_with("Stretch") { "Cursors" } else { line })
+    == before.lines().map(line => if line.starts_with("Cursors") { "Cursors" } else { line })
+}
+
+test "w doesn't hide the Stretch line on a trace that's NOT MEASURED" {
+  expect stretch_line(screen(app_for(demo.shaft()), "rwcc")).ends_with("mm  not measured")
 }
 
 type Few = Int where 0 <= it <= 40
