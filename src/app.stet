@@ -58,8 +58,14 @@ pub fn App.apply(edit self, action: Action, room: Room) {
   claim identical(@inspection.trace, old @inspection.trace)
     and @inspection.job == old @inspection.job
 
-  // Panning, magnifying and explaining leave the cursors on their samples.
-  claim if action is :look(_) | :explain { @cursors == old @cursors }
+  // Panning, magnifying and swapping lines leave the cursors on their samples.
+  claim if action is :look(_) | :explain | :switch_stretch { @cursors == old @cursors }
+
+  // Neither the cursors nor the stretch can change the causes or the advice.
+  claim action is :next_cutoff | :explain or identical(@diagnosis, old @diagnosis)
+
+  // The stretch stays on or off until it's switched.
+  claim (@shows_stretch != old @shows_stretch) == (action is :switch_stretch)
 
   match action {
     :look(change) => @look(change, room)

@@ -77,8 +77,14 @@ pub fn readings(
   band: Band,
   shows_stretch: Bool,
 ) -> List<Line> {
+  // A stretch reads the same whichever cursor is on the left, and whichever band is selected.
+  claim if shows_stretch {
+    result[0] == stretch_line(found, min(cursors.a, cursors.b), max(cursors.a, cursors.b))
+  }
+
   first = if shows_stretch {
-    stretch_line(found, cursors)
+    (left, right) = cursors.left_and_right()
+    stretch_line(found, left, right)
   } else {
     cursor_line(found, cursors, band)
   }
@@ -104,8 +110,7 @@ fn cursor_line(found: Inspection, cursors: Cursors, band: Band) -> Line {
   )
 }
 
-fn stretch_line(found: Inspection, cursors: Cursors) -> Line {
-  (left, right) = cursors.left_and_right()
+fn stretch_line(found: Inspection, left: Size, right: Size) -> Line {
   from = millimeters(found.trace.position(left)).trim_suffix(" mm")
   to = millimeters(found.trace.position(right))
   stretch = roughness.measure_stretch(found.bands.roughness, found.layout, left, right)

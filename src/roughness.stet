@@ -72,6 +72,18 @@ pub data Stretch { ra: Nanometers, samples: Size }
 pub fn measure_stretch(heights: [Nanometers], layout: Layout, from: Size, to: Size) -> Stretch? {
   require heights.size == layout.total
 
+  spec first = max(from, layout.head)
+  spec count = min(to, layout.total - layout.tail - layout.leftover) - first
+  claim (result is not none) == (layout.lengths >= 1 and layout.per_length >= 20 and count >= 1)
+
+  // Ra is the exact mean of as many samples as it says, rounded up.
+  claim if result is some(found) {
+    found.samples == count
+      and (found.ra - 1) * count
+        < heights[first..first + count].sum(z => max(z, -z))
+        <= found.ra * count
+  }
+
   (start, end) = (max(from, layout.head), min(to, layout.used_end()))
   if not can_measure(layout) or start >= end { return none }
 
@@ -146,4 +158,31 @@ pub proof fn excluded_samples_are_ignored(
   require a[layout.head..end] == b[layout.head..end]
 
   claim measure(a, layout, limit) == measure(b, layout, limit)
+}
+
+// Nor do those samples change any stretch, wherever its cursors are.
+pub proof fn stretches_ignore_excluded_samples(
+  a: [Nanometers],
+  b: [Nanometers],
+  layout: Layout,
+  from: Size,
+  to: Size,
+) {
+  require a.size == layout.total and b.size == layout.total
+
+  spec end = layout.total - layout.tail - layout.leftover
+
+  require a[layout.head..end] == b[layout.head..end]
+
+  claim measure_stretch(a, layout, from, to) == measure_stretch(b, layout, from, to)
+}
+
+// A stretch from the first sample to the last never contradicts the Ra of the whole part.
+pub proof fn whole_stretch_agrees(heights: [Nanometers], layout: Layout, limit: Nanometers) {
+  require heights.size == layout.total and layout.total >= 1
+
+  claim if measure(heights, layout, limit) is :measured(whole) {
+    measure_stretch(heights, layout, 0, layout.total - 1)
+      == Stretch { ra: whole.ra, samples: layout.used() }
+  }
 }
