@@ -199,10 +199,12 @@ fn save_part(top: Str, height: fn(F64) -> F64, count: Size = 5601) {
 
 const in_microns = "x (mm),z (um)"
 const part_job = "part.csv --feed 0.2 --limit 1.6"
+const fine_job = "part.csv --feed 0.1 --limit 1.6"
 
 // Whether the command ends as it does for a bad file, with these words in its message.
 fn is_refused(command: Str, message: Str) -> Bool {
   Env.arguments = words(command)
+  Stdin.after(1s, "q")  // in case it opens
   main() == 1 and Stdout.out.is_empty() and Log.lines.any(line => line.contains(message))
 }
 
@@ -240,6 +242,34 @@ test "heights alone are measured once the file or --um says that they're in µm"
   expect is_refused("{part_job} --step 1", "--um")
   Fs.files["part.csv"] = concat([top, rows])
   expect has_finish(screen_of("{part_job} --step 1 {flag}"), "TOO ROUGH", 1.914)
+}
+
+test "heights that a comment gives in mm are refused, though another mentions µm" {
+  run_as_written()
+  top = each(
+    "# height in mm\n# roughness in um",
+    "# height in mm\n# tip radius in um",
+    "# Z unit: mm\n# Roughness unit: um",
+    "# x and z in mm\n# roughness values in um",
+    "# z (mm)\n# scratch depth (um)",
+    "# Höhe in mm\n# roughness in um",
+    "# heights in mm, roughness in um",
+  )
+  save_part(top, x => wave(x, 0.1, 0.005))
+  expect is_refused(fine_job + each("", " --um"), "heights in µm, even with --um")
+}
+
+test "mm may be the positions' or a number's, or be overruled by a heading" {
+  run_as_written()
+  top = each(
+    "# x in mm\n# z in um",
+    "# feed 0.1 mm\n# z in um",
+    "# x in mm, z in um",
+    "# Weg (mm),Höhe (µm)",
+    "# diameter in mm\nx (mm),z (um)",
+  )
+  save_part(top, x => wave(x, 0.1, 5.0))
+  expect has_finish(screen_of(fine_job), "TOO ROUGH", 3.185)
 }
 
 test "pressing c doesn't pass a rough shaft" {
@@ -521,8 +551,6 @@ fn save_scratched_part() {
     }))
   })
 }
-
-const fine_job = "part.csv --feed 0.1 --limit 1.6"
 
 test "seven deep scratches that hide each other don't read as none at all" {
   run_as_written()
