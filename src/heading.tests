@@ -128,6 +128,48 @@ test "units beside the numbers overrule the comments above them" {
   expect loads("# drawing is in inches\n" + each("x (mm),z (um)", "x,z (um)", "# x_mm,z_um"))
 }
 
+// What a comment might give a unit to.
+const positions_alone: List<Text> = [
+  "x", "X axis", "Positions", "x values", "lateral distance", "column 1: x", "shaft 7, x",
+  "Surface profile; x",
+]
+
+const other_subjects: List<Text> = [
+  "z", "Heights", "profile", "Höhe", "z position", "x and z", "z, x", "x and Hauteur", "x/z",
+  "both", "all", "dimensions", "data", "cutoff", "x step",
+]
+
+const remark_forms: List<Text> = ["N in U", "N (U)", "N unit: U", "N_U", "N, U", "N are in U"]
+
+test "a comment's mm loads just when it's the positions' alone, whatever names µm after it" {
+  (form, gap) = (each(remark_forms), each(", ", "\n# ", "\n# shaft 7\n# "))
+  last = each("z in um", "roughness (um)", "tip radius in um")
+  for subject in positions_alone + other_subjects {
+    top = "# " + column(form, subject, "mm") + gap + last
+    expect (top, loads(top, is_in_microns: true)) == (top, positions_alone.has(subject))
+  }
+}
+
+test "only a heading overrules an mm that might be the heights'" {
+  form = each(remark_forms)
+  for subject in other_subjects + ["", "diameter", "Wysokość", "高度", "x 和 高度"] {
+    top = "# " + column(form, subject, "mm")
+    expect (top, loads("{top}\n# x_mm,z_um", is_in_microns: true)) == (top, false)
+    expect stylus.parse("{top}\n# z in um\n1\n2", 500.0, true) fails stylus.BadTrace { .. }
+    expect loads("{top}\nx_mm,z_um")
+  }
+}
+
+test "an mm isn't the positions' or a number's just because they're mentioned" {
+  top = each("# x in mm, z too", "# x in mm and so are the heights", "# heights of shaft 7 in mm")
+  expect not loads("{top}\n# roughness in um", is_in_microns: true)
+}
+
+test "a comment that labels both columns may call the first anything but a height or a setting" {
+  expect loads(each("# Länge (mm);Tiefe (µm)", "# Scan length [mm] z [um]", "# units: mm, um"))
+  expect not loads(each("# Höhe (mm);Rauheit (µm)", "# units: mm, roughness: um"))
+}
+
 // Each of these gives µm as the unit of the heights, in a file that has positions too.
 const stating: List<Text> = [
   "x (mm),z (um)",
