@@ -43,7 +43,8 @@
 - The ideal Ra, Wave's turns and the estimates use the feed that I gave, and not the spacing that was found.
 - An estimate is judged before it's rounded. It's shown to the nearest 0.01 µm, or rounded down if it would otherwise read as over 90% of the limit.
 - A heading names µm for the heights if µm is in their column, or follows a name for them such as `z`, `height` or `profile`. A comment does if µm follows such a name, if it says nothing else (`# units: um`), or if it labels both columns with their units, as in `# Weg (mm),Höhe (µm)`, without the word "in". The unit of a setting, such as the tip, the step or Ra, doesn't count, and nor does one beside a number in a comment, as in `# z1_um`.
-- The three rules below refuse a file even with `--um`. With `--demo`, that flag does nothing.
+- The rules below refuse a file even with `--um`. With `--demo`, that flag does nothing.
 - A heading's units have to be mm and then µm, or µm for the heights only, or none. Units count whether they're abbreviated, spelled out in English or joined to a name. A heading that names mm but not µm is refused, since the heights might be in mm, and so is one with a power of ten in it.
 - An unknown word in a heading is taken as a name. But one in brackets, after a slash or in another alphabet might be a unit, so it's refused unless every column's unit is named too.
 - The known units in the comments above a trace have to be mm and then µm, or one µm, or none. A unit beside a number, as in `feed 0.2 mm` or `z1_mm`, doesn't count. A heading that names µm overrules the comments, and so does a last comment that names just the right units.
+- Unless a heading overrules the comments, each mm in them has to be beside a number, or plainly the positions' alone. It's theirs if only a known name for them leads up to it, as in `# x in mm`, or if it's the first of two columns' labels, as in `# Weg (mm),Höhe (µm)`, and that label doesn't name a height, a setting or the whole file. A last comment doesn't overrule this.

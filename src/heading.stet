@@ -20,7 +20,7 @@ const whole_words: List<(Unit, Text)> = [
   (:other, "m dm km pm meter meters metre metres in ins uin mil mils thou ft foot feet å Å"),
 ]
 
-const column_names = "position pos distance dist length height depth profile roughness value"
+const column_names = "pos dist length height depth profile roughness value"
 
 // A power of ten would scale the numbers, as in "z (0.1 um)".
 const scales = "10 0. 1e"
@@ -28,7 +28,15 @@ const scales = "10 0. 1e"
 // What a unit can belong to. "heights" is read as "height s", so the "s" is among the fillers.
 const height_names = "z y h height depth profile roughness value amplitude deviation elevation"
 const setting_names = "tip step spacing interval pitch feed cutoff limit tolerance resolution ra rz"
+const position_names = "x pos dist travel traverse lateral horizontal weg"
+const whole_file_names = "all both everything unit units data value column columns dimensions"
 const fillers = "s in is are all unit units"
+
+// These can go with a name for the positions without naming anything else.
+const qualifiers = "the axis column columns coordinate coordinates value along scan shaft stylus"
+
+// Unlike "profile", these would hardly be in a title, so an mm near them may be the heights'.
+const vertical_names = "z y h height depth vertical höhe hoehe tiefe"
 
 const between_columns = ascii_set(",;\t")
 const digits = ascii_set("0123456789")
@@ -61,6 +69,8 @@ pub fn are_comments_usable(comments: [Str], heading: Str?, has_positions: Bool) 
     return true
   }
 
+  if comments.any(comment => has_doubtful_millimeters(comment)) { return false }
+
   by_comment = comments.map(comment => units_in_comment(comment))
   named = by_comment.flat_map(units => units)
   expected = expected_units(has_positions)
@@ -69,21 +79,84 @@ pub fn are_comments_usable(comments: [Str], heading: Str?, has_positions: Bool) 
   named.is_empty() or named == [:micron] or named == expected or by_comment.last() == expected
 }
 
-// A unit beside a number belongs to a setting, as in "feed 0.2 mm" or "feed (mm): 0.2".
-fn units_in_comment(comment: Str) -> List<Unit> {
-  var named = List<Unit>()
-  for clause in simplified(comment).replace(" in ", " ").split_in(between_columns) {
-    phrases = clause.split_in(digits).list()
-    for i, phrase in phrases {
-      words = units_by_word(phrase)
-      for j, word in words {
-        is_setting = (i > 0 and j == 0) or (i < phrases.size - 1 and j == words.size - 1)
-        if word is some(unit) and not is_setting { named.push(unit) }
+// A unit with the words that lead up to it, or else a clause's words that no unit follows.
+data Phrase { words: List<Text>, unit: Unit? }
+
+// A unit beside a number belongs to a setting, as in "feed 0.2 mm" or "feed (mm): 0.2", so its
+// phrase is left out.
+fn phrases_in(line: Str) -> List<Phrase> {
+  var phrases = List<Phrase>()
+
+  // This "in" isn't inches, but it does part a unit from a number, as in "shaft 7 in mm".
+  for clause in simplified(line).replace(" in ", " is ").split_in(between_columns) {
+    var lead = List<Text>()
+    parts = clause.split_in(digits)
+    for i, part in parts {
+      words = words_in(part)
+      for j, unit in units_by_word(part) {
+        if unit is none {
+          lead.push(words[j])
+          continue
+        }
+
+        // The name may be joined to its unit, as in "Xmm", or have a comma after it, as in "x, mm".
+        axis = words[j].replace(without_axis(words[j]), "")
+        if axis != "" { lead.push(axis) }
+        if lead.is_empty() and phrases.last() is some(name) and name.unit is none {
+          lead = name.words
+          _ = phrases.pop()
+        }
+
+        is_setting = (i > 0 and j == 0) or (i < parts.size - 1 and j == words.size - 1)
+        if not is_setting { phrases.push(Phrase { words: lead, unit }) }
+        lead = []
       }
     }
+
+    if not lead.is_empty() { phrases.push(Phrase { words: lead, unit: none }) }
   }
 
-  named
+  phrases
+}
+
+fn units_in_comment(comment: Str) -> List<Unit> {
+  phrases_in(comment).filter_map(phrase => phrase.unit)
+}
+
+// A comment is free text, so it's only read by columns if it labels both with their units. One
+// such as "diameter in mm, runout in um" is a remark.
+fn labels_both_columns(comment: Str) -> Bool {
+  units_in_comment(comment) == [:millimeter, :micron] and not comment.contains(" in ")
+}
+
+// Returns whether the comment has an mm that isn't plainly the positions' alone.
+fn has_doubtful_millimeters(comment: Str) -> Bool {
+  (phrases, has_labels) = (phrases_in(comment), labels_both_columns(comment))
+
+  // Two units in a row are the columns' in order, as in "x,z (mm,um)".
+  if has_labels and phrases.has(Phrase { words: [], unit: :micron }) { return false }
+
+  for i, phrase in phrases {
+    if phrase.unit != :millimeter { continue }
+
+    // A height with no unit of its own may share this one, as in "z, x in mm".
+    is_shared = phrases[max(i - 1, 0)..min(i + 2, phrases.size)].any(
+      near => near.unit is none and has_any(near.words, vertical_names)
+    )
+    is_for_positions =
+      names_only_positions(phrase.words) or (has_labels and could_label_positions(phrase.words))
+    if is_shared or not is_for_positions { return true }
+  }
+
+  false
+}
+
+fn names_only_positions(words: [Text]) -> Bool {
+  has_any(words, position_names) and has_only(words, "{position_names} {qualifiers} {fillers}")
+}
+
+fn could_label_positions(words: [Text]) -> Bool {
+  not has_any(words, "and {height_names} {vertical_names} {setting_names} {whole_file_names}")
 }
 
 // Returns whether this heading or comment gives µm as the heights' own unit. It's not enough to
@@ -94,10 +167,7 @@ pub fn names_microns_for_heights(line: Str, has_positions: Bool) -> Bool {
     .map(column => telling_words(column))
     .filter(words => not words.is_empty())
 
-  // A comment is free text, so it's only read by columns if it labels both with their units. One
-  // such as "diameter in mm, runout in um" is a remark.
-  has_columns = not line.starts_with("#")
-    or (units_in_comment(line) == [:millimeter, :micron] and not line.contains(" in "))
+  has_columns = not line.starts_with("#") or labels_both_columns(line)
   has_microns_after_height(columns)
     or is_microns_alone(columns.flat_map(words => words))
     or (has_columns and has_microns_in_column(columns, has_positions))
@@ -146,7 +216,11 @@ fn has_microns_in_column(columns: [List<Text>], has_positions: Bool) -> Bool {
   not names_setting(own[..at])
 }
 
-fn names_setting(words: [Text]) -> Bool { words.any(word => setting_names.words().has(word)) }
+fn names_setting(words: [Text]) -> Bool { has_any(words, setting_names) }
+
+fn has_any(words: [Text], names: Str) -> Bool { words.any(word => names.words().has(word)) }
+
+fn has_only(words: [Text], names: Str) -> Bool { words.all(word => names.words().has(word)) }
 
 // Returns the heading in lower case, with blanks between the parts of "LateralUm" or "heightum".
 fn simplified(heading: Str) -> Text {
@@ -163,14 +237,19 @@ fn simplified(heading: Str) -> Text {
     is_after_lower = c is 'a'..='z'
   }
 
+  spaced = spaced.replace("position", "pos").replace("distance", "dist")
   for name in column_names.words() { spaced = spaced.replace(name, " {name} ") }
 
   // A height is often called z(x).
   spaced.replace("(x)", "")
 }
 
+fn words_in(text: Str) -> List<Str> {
+  text.split_in(non_letters).filter(word => not word.is_empty())
+}
+
 fn units_by_word(column: Str) -> List<Unit?> {
-  words = column.split_in(non_letters).filter(word => not word.is_empty())
+  words = words_in(column)
   List.filled_by(words.size, i => {
     // In "x in mm" the "in" isn't inches, but in "x in z um" and "x in zum" it is.
     is_preposition = words[i] == "in"

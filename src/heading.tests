@@ -108,8 +108,11 @@ test "units in the comments above a trace have to be mm and µm too" {
   (form, gap, below) = (each(forms), each(",", " ", "\n# "), each("", "\nx,z", "\n# shaft 7"))
   for unit in millimeters + microns + others.filter(other => other.bytes.is_ascii()) {
     top = "# " + column(form, "X", "mm") + gap + column(form, "Z", unit) + below
-    expect (top, loads(top, is_in_microns: true)) == (top, microns.has(unit))
-    expect (top, loads(top)) == (top, microns.has(unit) and below == "")
+
+    // An mm that's alone in its comment might be the heights'.
+    is_usable = microns.has(unit) and not top.starts_with("# mm\n")
+    expect (top, loads(top, is_in_microns: true)) == (top, is_usable)
+    expect (top, loads(top)) == (top, is_usable and below == "")
   }
 }
 
@@ -201,8 +204,6 @@ const silent: List<Text> = [
   "# 先端 µm",
   "# x (um), z",
   "# Xum",
-  "# cutoff in mm, Ra in um",
-  "# diameter in mm, runout in um",
   "# x (mm), sampling interval (um)",
   "# z resolution in um",
   "# Ra value in um",
@@ -213,6 +214,9 @@ const silent: List<Text> = [
   "# checked with a micrometer",
   "# um, not sure",
 ]
+
+// Each of these might give the heights mm.
+const doubtful: List<Text> = ["# cutoff in mm, Ra in um", "# diameter in mm, runout in um"]
 
 fn is_comment(line: Str) -> Bool { line.starts_with("#") }
 
@@ -225,8 +229,12 @@ test "the user can state the unit for a file that doesn't" {
   expect loads(each(stating + silent + [""]), is_in_microns: true)
 }
 
+test "a doubtful line is refused, even if the user states the unit" {
+  expect not loads(each(doubtful), is_in_microns: each(false, true))
+}
+
 test "no earlier line can name the heights' unit for the last one" {
-  (first, last) = (each(stating + silent), each(silent))
+  (first, last) = (each(stating + silent + doubtful), each(silent + doubtful))
   expect not loads("{first}\n{last}")
 }
 
