@@ -272,6 +272,31 @@ test "mm may be the positions' or a number's, or be overruled by a heading" {
   expect has_finish(screen_of(fine_job), "TOO ROUGH", 3.185)
 }
 
+// Saves a part with a column for errors. From sample `lost` on, it has an error and no height.
+fn save_part_with_errors(gap: Str, has_positions: Bool, lost: Size) {
+  rows = ["x (mm),z (um),error"] + List.filled_by(5601, i => {
+    if i < lost { "{i}e-3,{wave(F64(i), 100.0, 3.0).to_fixed(3)}," } else { "{i}e-3,,1" }
+  })
+
+  kept =
+    rows.map(row => row.split(',').list().last_items(if has_positions { 3 } else { 2 }).join(gap))
+  Fs.files["part.csv"] = copy kept.join("\n").bytes
+}
+
+test "a missing height isn't taken from the next column" {
+  run_as_written()
+  (gap, flag) = (each(",", ";", "\t", ", "), each("", " --step 1"))
+  save_part_with_errors(gap, flag == "", lost: 4000)
+  expect is_refused(fine_job + flag, "line 4002: there's an empty cell")
+}
+
+test "an empty column after the heights does no harm" {
+  run_as_written()
+  (gap, flag) = (each(",", ";", "\t", ", "), each("", " --step 1"))
+  save_part_with_errors(gap, flag == "", lost: 5601)
+  expect has_finish(screen_of(fine_job + flag), "TOO ROUGH", 1.911)
+}
+
 test "pressing c doesn't pass a rough shaft" {
   run_as_written()
   (presses, cutoff, verdict, ra) = each(
