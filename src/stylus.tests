@@ -57,6 +57,42 @@ test "a damaged line is refused and not skipped" {
   expect refusal("0,1\n1,1e300") == (:out_of_range, 2)
 }
 
+test "a file loads just when each height is in its own cell, whichever cells are empty" {
+  (gap, blank) = (each(",", ";", "\t", ", ", " ; ", " \t", ",\t"), each("", " "))
+  (step, row, has_heading) = (each(none, some(500.0)), each(0..3), each(false, true))
+  first = if step is none { 0 } else { 1 }
+
+  // One row tries every choice of filled cells. The others have just a position and a height.
+  for filled in 1..1 << (4 - first) {
+    is_filled = List.filled_by(4, cell => cell < first or ((filled >> (cell - first)) & 1) == 1)
+    var rows: List<List<Text>> = List.filled_by(3, i => ["{i}", "{i}.25", blank, blank])
+    rows[row] = List.filled_by(4, cell => {
+      if is_filled[cell] { ["{row}", "{row}.25", "8", "9"][cell] } else { "{blank}" }
+    })
+
+    if has_heading { rows.insert(0, ["x", "z", "error", "flag"]) }
+    text = rows.map(cells => cells[first..].join(gap)).join("\n")
+    heights: List<Height> = (parse_microns(text, step).heights) catch _ { [] }
+    expected: List<Height> = if is_filled == [true, true, false, false] {
+      [250, 1250, 2250]
+    } else {
+      []
+    }
+
+    expect (text, heights) == (text, expected)
+  }
+}
+
+test "a tab at the start of a line ends an empty cell, even if every height is missing" {
+  expect refusal("{each("z\terror", "# z\terror", "0")}\n\t1\n\t1", 500.0).1 == 2
+}
+
+test "blanks that indent the lines or pad the cells aren't empty cells" {
+  text = each("  0   1\n  1   2", "x z\n\t0\t1\n\t1\t2", "0,1\n\t1,2", "0,\t1\n1\t;\t2\t\t")
+  expect parse_microns(text, none).heights == [1000, 2000]
+  expect parse_microns("z\n\t1\n\t2", 500.0).heights == [1000, 2000]
+}
+
 test "a first sample that the instrument lost isn't skipped as a heading" {
   lost = each("NaN", "nan", "Inf", "infinity")
   expect refusal("{lost}\n1\n2", 500.0) == (:not_numbers, 1)
