@@ -21,6 +21,7 @@
 14. Neither `w` nor `--nose` changes another finding, or hides a caution or magnification.
 15. Neither `r` nor moving a cursor changes the Finish or Samples line, a caution or the advice.
 16. A stretch reads the same whichever cursor is on the left, and whichever band is selected.
+17. A file that loads gives me each height from its own cell, and never from another column.
 
 ## Other rules
 - The limit is on Ra over all the complete sampling lengths together. Rz is shown but not judged, and the standard's 16% rule isn't applied.
@@ -42,6 +43,7 @@
 - The shares are rounded down, and the points that are left go to the parts that lost most. Try compares Wave's and Rest's as they're shown. A part's Ra is rounded to the nearest nanometer.
 - The ideal Ra, Wave's turns and the estimates use the feed that I gave, and not the spacing that was found.
 - An estimate is judged before it's rounded. It's shown to the nearest 0.01 µm, or rounded down if it would otherwise read as over 90% of the limit.
+- An empty cell after the height is ignored. A tab at the start of a sample line ends an empty cell, unless the line has commas or semicolons between its numbers, or the file is indented: every sample starts with a tab, and so does every other line that has one.
 - A heading names µm for the heights if µm is in their column, or follows a name for them such as `z`, `height` or `profile`. A comment does if µm follows such a name, if it says nothing else (`# units: um`), or if it labels both columns with their units, as in `# Weg (mm),Höhe (µm)`, without the word "in". The unit of a setting, such as the tip, the step or Ra, doesn't count, and nor does one beside a number in a comment, as in `# z1_um`.
 - The rules below refuse a file even with `--um`. With `--demo`, that flag does nothing.
 - A heading's units have to be mm and then µm, or µm for the heights only, or none. Units count whether they're abbreviated, spelled out in English or joined to a name. A heading that names mm but not µm is refused, since the heights might be in mm, and so is one with a power of ten in it.

@@ -20,6 +20,7 @@ pub fn Trace.position(self, sample: Int) -> Nanometers { @origin + @distance(sam
 
 pub table Problem | message: LogLine {
   not_numbers     | "expected a height, or a position and a height, with . as the decimal point"
+  empty_cell      | "there's an empty cell before a number, so a position or a height may be missing"
   out_of_range    | "that's too large for a position in mm or a height in µm"
   wrong_units     | "the heading has to give positions in mm and heights in µm, even with --um"
   unstated_units  | "name µm for the heights on the last line above the samples, or give --um"
@@ -35,6 +36,7 @@ pub data BadTrace { problem: Problem, line: Int? = none }
 data Sample { line: Int, position: F64, height: Height }
 
 const separators = ascii_set(",; \t")
+const punctuation = ascii_set(",;")
 
 // Each line has a position in mm and a height in µm, or just the height if `step` is given.
 // `is_in_microns` says that the user has stated the heights' unit, so the file needn't.
@@ -65,7 +67,9 @@ pub fn parse(text: Str, step: Step?, is_in_microns: Bool = false) -> Trace {
 // Also returns the last heading or comment above the samples, which is empty if there's none.
 fn read_samples(text: Str, has_positions: Bool) -> (Str, List<Sample>) {
   var samples = List<Sample>(), comments = List<Str>(), titles: Str? = none, last_above: Str = ""
-  for index, content in text.trim_prefix("\u{feff}").lines() {
+  lines = text.trim_prefix("\u{feff}").lines()
+  is_indented = is_indented_by_tabs(lines)
+  for index, content in lines {
     if content.is_blank() { continue }
     if content.trim().starts_with("#") {
       if samples.is_empty() {
@@ -86,6 +90,8 @@ fn read_samples(text: Str, has_positions: Bool) -> (Str, List<Sample>) {
       titles = content
       last_above = content
     } else {
+      if has_empty_cell(content, is_indented) { fail BadTrace { problem: :empty_cell, line } }
+
       samples.push(read_sample(fields, line, has_positions))
     }
   }
@@ -95,6 +101,25 @@ fn read_samples(text: Str, has_positions: Bool) -> (Str, List<Sample>) {
   }
 
   (last_above, samples)
+}
+
+// A tab at the start of a line is only an indent if all the samples have one, and so does any other
+// line that has tabs in it.
+fn is_indented_by_tabs(lines: [Str]) -> Bool {
+  lines.all(
+    line => line.starts_with("\t") or not (line.has('\t') or starts_like_number(line.trim()))
+  )
+}
+
+// Returns whether a filled cell comes after an empty one, and so would be read in its place.
+fn has_empty_cell(line: Str, is_indented: Bool) -> Bool {
+  filled = line.trim_end_chars(separators)
+  if filled.is_empty() { return false }
+
+  // Among commas or semicolons, a single tab is only padding.
+  cells = filled.split_in(punctuation)
+  tabbed = if is_indented or cells.size > 1 { filled.trim_prefix("\t") } else { filled }
+  cells.any(cell => cell.is_blank()) or tabbed.split('\t').any(cell => cell.is_blank())
 }
 
 fn is_heading(fields: [Str]) -> Bool { fields.all(field => not starts_like_number(field)) }
