@@ -272,6 +272,37 @@ test "mm may be the positions' or a number's, or be overruled by a heading" {
   expect has_finish(screen_of(fine_job), "TOO ROUGH", 3.185)
 }
 
+// Saves a rough part with a sample every 0.25 µm. `start` writes what comes before each height,
+// from its position in µm.
+fn save_fine_part(top: Str, start: fn(F64) -> Text) {
+  rows = List.filled_by(22_401, i => {
+    x = F64(i) / 4.0
+    "{start(x)}{wave(x, 100.0, 5.0).to_fixed(4)}\n"
+  })
+
+  Fs.files["part.csv"] = concat([top, "\n", rows.join("")])
+}
+
+test "positions in µm aren't read as mm" {
+  run_as_written()
+  top = each(
+    "x and z in um",
+    "x,z (both um)",
+    "# x and z in um",
+    "# position and height in microns",
+    "# units: um",
+  )
+  save_fine_part(top, x => "{x},")
+  expect is_refused(fine_job + each("", " --um"), "has to give positions in mm")
+}
+
+test "µm may be the heights' alone, or the whole file's if it has only heights" {
+  run_as_written()
+  (top, flag) = each(("x,z (um)", ""), ("# z in um", ""), ("# units: um", " --step 0.25"))
+  save_fine_part(top, x => if flag == "" { "{x}e-3," } else { "" })
+  expect has_finish(screen_of(fine_job + flag), "TOO ROUGH", 3.186)
+}
+
 // Saves a part with a column for errors. From sample `lost` on, it has an error and no height.
 fn save_part_with_errors(gap: Str, has_positions: Bool, lost: Size) {
   rows = ["x (mm),z (um),error"] + List.filled_by(5601, i => {
