@@ -173,6 +173,59 @@ test "a comment that labels both columns may call the first anything but a heigh
   expect not loads(each("# Höhe (mm);Rauheit (µm)", "# units: mm, roughness: um"))
 }
 
+const with_positions: List<Text> = [
+  "x",
+  "Positions",
+  "x values",
+  "x and z",
+  "Z and X",
+  "x & z",
+  "x/z",
+  "x, y and z",
+  "position and height",
+  "length and height",
+  "Weg und Höhe",
+  "both",
+  "both columns",
+  "x,z both",
+  "x,z all",
+  "",
+  "units",
+  "all values",
+  "all lengths",
+  "everything",
+  "coordinates",
+  "shaft, units",
+  "x,z; units",
+]
+
+const heights_alone: List<Text> = [
+  "z",
+  "Heights",
+  "all heights",
+  "z values",
+  "z position",
+  "Höhe",
+  "roughness and waviness",
+]
+
+test "a file with positions loads just when its µm isn't theirs too" {
+  (start, form, unit) =
+    (each("", "# "), each("N in U", "N (U)", "N: U", "N unit: U"), each(microns))
+  for subject in with_positions + heights_alone {
+    top = start + column(form, subject, unit)
+    expect (top, loads(top, is_in_microns: true)) == (top, heights_alone.has(subject))
+  }
+}
+
+test "only a heading overrules a comment that gives µm to the positions" {
+  below = each("x,z", "# shaft 7", "# z in um", "# x_mm,z_um", "x,z (um)", "x_mm,z_um")
+  for subject in with_positions + ["x, z"] {
+    top = "# {subject} in um\n{below}"
+    expect (top, loads(top, is_in_microns: true)) == (top, below is "x,z (um)" | "x_mm,z_um")
+  }
+}
+
 // Each of these gives µm as the unit of the heights, in a file that has positions too.
 const stating: List<Text> = [
   "x (mm),z (um)",
