@@ -48,5 +48,6 @@
 - The rules below refuse a file even with `--um`. With `--demo`, that flag does nothing.
 - A heading's units have to be mm and then µm, or µm for the heights only, or none. Units count whether they're abbreviated, spelled out in English or joined to a name. A heading that names mm but not µm is refused, since the heights might be in mm, and so is one with a power of ten in it.
 - An unknown word in a heading is taken as a name. But one in brackets, after a slash or in another alphabet might be a unit, so it's refused unless every column's unit is named too.
-- The known units in the comments above a trace have to be mm and then µm, or one µm, or none. A unit beside a number, as in `feed 0.2 mm` or `z1_mm`, doesn't count. A heading that names µm overrules the comments, and so does a last comment that names just the right units.
-- Unless a heading overrules the comments, each mm in them has to be beside a number, or plainly the positions' alone. It's theirs if only a known name for them leads up to it, as in `# x in mm`, or if it's the first of two columns' labels, as in `# Weg (mm),Höhe (µm)`, and that label doesn't name a height, a setting or the whole file. A last comment doesn't overrule this.
+- The known units in the comments above a trace have to be mm and then µm, or one µm, or none. A unit beside a number, as in `feed 0.2 mm` or `z1_mm`, doesn't count. A heading that names µm overrules the comments. A last comment that names just the right units overrules the others for this rule, but not for the two below.
+- Unless a heading overrules the comments, each mm in them has to be beside a number, or plainly the positions' alone. It's theirs if only a known name for them leads up to it, as in `# x in mm`, or if it's the first of two columns' labels, as in `# Weg (mm),Höhe (µm)`, and that label doesn't name a height, a setting or the whole file.
+- A file with positions is refused if its heading, or a comment that no heading overrules, gives µm to the positions (`# x in um`), to both columns (`x and z in um`, `# x, z in um`) or to the whole file (`# units: um`, `# values in um`). In the headings `x,z (um)` and `x,z in um`, it's the heights' alone.

@@ -29,7 +29,10 @@ const scales = "10 0. 1e"
 const height_names = "z y h height depth profile roughness value amplitude deviation elevation"
 const setting_names = "tip step spacing interval pitch feed cutoff limit tolerance resolution ra rz"
 const position_names = "x pos dist travel traverse lateral horizontal weg"
-const whole_file_names = "all both everything unit units data value column columns dimensions"
+
+const whole_file_names =
+  "all both everything file unit units data value columns coordinates dimensions"
+
 const fillers = "s in is are all unit units"
 
 // These can go with a name for the positions without naming anything else.
@@ -54,6 +57,7 @@ pub fn has_usable_units(heading: Str, has_positions: Bool) -> Bool {
   named = columns.flat_map(words => words.filter_map(unit => unit))
   if named == expected_units(has_positions) { return true }
   if may_hide_unit(plain, named.size) { return false }
+  if has_positions and gives_microns_to_positions(heading) { return false }
 
   named.is_empty() or (named == [:micron] and not has_unit_on_positions(columns))
 }
@@ -70,8 +74,9 @@ pub fn are_comments_usable(comments: [Str], heading: Str?, has_positions: Bool) 
   }
 
   if comments.any(comment => has_doubtful_millimeters(comment)) { return false }
+  if has_positions and comments.any(comment => gives_microns_to_positions(comment)) { return false }
 
-  by_comment = comments.map(comment => units_in_comment(comment))
+  by_comment = comments.map(comment => units_in(comment))
   named = by_comment.flat_map(units => units)
   expected = expected_units(has_positions)
 
@@ -88,7 +93,8 @@ fn phrases_in(line: Str) -> List<Phrase> {
   var phrases = List<Phrase>()
 
   // This "in" isn't inches, but it does part a unit from a number, as in "shaft 7 in mm".
-  for clause in simplified(line).replace(" in ", " is ").split_in(between_columns) {
+  text = simplified(line).replace(" in ", " is ").replace("&", " and ").replace("x/z", "x and z")
+  for clause in text.split_in(between_columns) {
     var lead = List<Text>()
     parts = clause.split_in(digits)
     for i, part in parts {
@@ -119,14 +125,12 @@ fn phrases_in(line: Str) -> List<Phrase> {
   phrases
 }
 
-fn units_in_comment(comment: Str) -> List<Unit> {
-  phrases_in(comment).filter_map(phrase => phrase.unit)
-}
+fn units_in(line: Str) -> List<Unit> { phrases_in(line).filter_map(phrase => phrase.unit) }
 
 // A comment is free text, so it's only read by columns if it labels both with their units. One
 // such as "diameter in mm, runout in um" is a remark.
 fn labels_both_columns(comment: Str) -> Bool {
-  units_in_comment(comment) == [:millimeter, :micron] and not comment.contains(" in ")
+  units_in(comment) == [:millimeter, :micron] and not comment.contains(" in ")
 }
 
 // Returns whether the comment has an mm that isn't plainly the positions' alone.
@@ -149,6 +153,54 @@ fn has_doubtful_millimeters(comment: Str) -> Bool {
   }
 
   false
+}
+
+// Returns whether this heading or comment gives µm to the positions, by name or as part of the
+// whole file.
+fn gives_microns_to_positions(line: Str) -> Bool {
+  // Its mm is the positions', or else it's refused for that.
+  if units_in(line) == [:millimeter, :micron] { return false }
+
+  phrases = phrases_in(line)
+  loose = phrases.filter(phrase => phrase.unit is none).flat_map(phrase => phrase.words)
+  for i, phrase in phrases {
+    words = phrase.words
+    if phrase.unit != :micron or names_setting(words) { continue }
+
+    // In "x,z (um)" the unit is the second column's, but in "x,z (all um)" it's shared. So it is in
+    // the comment "# x, z in um", which is a sentence.
+    reaches_back = has_any(words, "and und all unit units")
+      or (line.starts_with("#") and has_any(words, "is are"))
+    is_theirs = if names_positions(words) {
+      reaches_back or not (names_heights(words) or has_microns_in_second_column(line))
+    } else if phrases[..i].any(other => other.unit is none and names_only_positions(other.words)) {
+      reaches_back
+    } else {
+      names_whole_file(words) and not names_heights(loose) and not names_setting(loose)
+    }
+
+    if is_theirs or has_any(words, "both") or has_any(loose, "both") { return true }
+  }
+
+  false
+}
+
+fn has_microns_in_second_column(line: Str) -> Bool {
+  not line.starts_with("#")
+    and line.split_in(between_columns) is [_, second, ..]
+    and units_in(second) == [:micron]
+}
+
+fn names_positions(words: [Text]) -> Bool {
+  has_any(words, "{position_names} length") and words is not ["z" | "vertical", "pos" | "dist", ..]
+}
+
+fn names_heights(words: [Text]) -> Bool {
+  has_any(words.filter(word => word != "value"), "{height_names} {vertical_names}")
+}
+
+fn names_whole_file(words: [Text]) -> Bool {
+  has_only(words, fillers) or (has_any(words, whole_file_names) and not names_heights(words))
 }
 
 fn names_only_positions(words: [Text]) -> Bool {

@@ -60,7 +60,9 @@ test "a heading names µm for the heights, however it's written" {
 test "the heights' unit is enough, if it's µm" {
   (form, (start, has_positions)) = (each(forms), each(("", false), ("x,", true), ("x ", true)))
   for unit in millimeters + microns + others {
-    expect has_usable_units(start + column(form, "z", unit), has_positions) == microns.has(unit)
+    // With no name for the heights, "x um" gives its unit to the positions.
+    is_usable = microns.has(unit) and (start, form) != ("x ", "U")
+    expect has_usable_units(start + column(form, "z", unit), has_positions) == is_usable
   }
 }
 
@@ -237,16 +239,17 @@ const stating: List<Text> = [
   "# x_mm,z_um",
   "# Weg (mm);Rauheit (µm)",
   "# x,z (um)",
+  "position,value (um)",
+  "x,distance (um)",
+  "# x, mm; z, um",
+  "# Height, unit: µm",
   "# Heights are in microns.",
-  "# units: um",
   "# shaft 7, tip 2 um, z in um",
 ]
 
 // None of these does, though most of them mention µm.
 const silent: List<Text> = [
   "x,z",
-  "x (um)",
-  "position/um",
   "x,z,error (um)",
   "x z tip=2um",
   "# shaft 7",
@@ -255,8 +258,6 @@ const silent: List<Text> = [
   "# tip radius in um",
   "# tip, um",
   "# 先端 µm",
-  "# x (um), z",
-  "# Xum",
   "# x (mm), sampling interval (um)",
   "# z resolution in um",
   "# Ra value in um",
@@ -265,11 +266,18 @@ const silent: List<Text> = [
   "# roughness (um): 1.6",
   "# depth 2 um",
   "# checked with a micrometer",
-  "# um, not sure",
 ]
 
-// Each of these might give the heights mm.
-const doubtful: List<Text> = ["# cutoff in mm, Ra in um", "# diameter in mm, runout in um"]
+// Each of these might give mm to the heights, or µm to the positions.
+const doubtful: List<Text> = [
+  "# cutoff in mm, Ra in um",
+  "# diameter in mm, runout in um",
+  "x (um)",
+  "position/um",
+  "# x (um), z",
+  "# Xum",
+  "# um, not sure",
+]
 
 fn is_comment(line: Str) -> Bool { line.starts_with("#") }
 
@@ -284,6 +292,10 @@ test "the user can state the unit for a file that doesn't" {
 
 test "a doubtful line is refused, even if the user states the unit" {
   expect not loads(each(doubtful), is_in_microns: each(false, true))
+}
+
+test "a last comment that only names µm needs a heading above it" {
+  expect not loads("# units: um") and loads("x (mm),z (um)\n# units: um")
 }
 
 test "no earlier line can name the heights' unit for the last one" {
@@ -305,6 +317,7 @@ test "heights alone need their unit too" {
     ("Höhe [µm]", true),
     ("# z_um", true),
     ("# heights in µm", true),
+    ("# units: um", true),
     ("", false),
     ("z", false),
     ("step (um)", false),
