@@ -437,6 +437,23 @@ test "a longer cutoff doesn't pass a part by leaving out its rough patch" {
     == (verdict == "NO VERDICT")
 }
 
+test "a part that fails at the cutoff that was asked for doesn't pass at the next" {
+  run_as_written()
+  (limit, presses, verdict, ra, ending) = each(
+    ("1.1", 0, "NO VERDICT", 1.031, "a longer cutoff is needed"),
+    ("1.1", 1, "TOO ROUGH", 1.341, "µm"),
+    ("1.1", 2, "NO VERDICT", 0.2, "too rough at a shorter cutoff"),
+    ("1.1", 7, "NO VERDICT", 0.2, "too rough at a shorter cutoff"),
+    ("1", 2, "NO VERDICT", 0.2, "too rough at the first cutoff"),
+    ("1.6", 1, "WITHIN LIMIT", 1.341, "µm"),
+    ("1.6", 2, "WITHIN LIMIT", 0.2, "µm"),
+  )
+  save_part(in_microns, x => wave(x, 0.5, if 1.5 <= x < 3.8 { 14.0 } else { 0.3 }), count: 20_001)
+  shown = screen_of("part.csv --feed 0.2 --limit {limit}", "c".repeat(presses) + "w")
+  expect has_finish(shown, verdict, ra) and line_of(shown, "Finish").ends_with(ending)
+  if verdict == "NO VERDICT" { expect line_of(shown, "Try") == no_advice }
+}
+
 // The marks of a 0.8 mm nose, in µm.
 fn arcs(x: F64, feed: F64) -> F64 { 625.0 * (x.floor_mod(feed) - feed / 2.0).powi(2) }
 
