@@ -131,6 +131,10 @@ pub fn Inspection.at_next_cutoff(self) -> Inspection {
   Inspection.new(copy @trace, @job, @cutoff.next(), @first_measurement)
 }
 
+pub spec fn is_too_rough_at(cutoff: Cutoff, trace: Trace, job: Job) -> Bool {
+  measure_at(cutoff, trace, job) is :measured(finish) and finish.ra > job.limit.units
+}
+
 fn measure_at(cutoff: Cutoff, trace: Trace, job: Job) -> Measurement {
   layout = Layout.new(trace.heights.size, cutoff.samples(trace.step))
   separated = bands.separate(trace.heights, layout.per_length)

@@ -63,6 +63,15 @@ pub fn findings(found: Inspection) -> List<Line> {
   // No other cutoff passes a part that failed at that one.
   claim if was_too_rough(found) { not says(result[at], "WITHIN LIMIT") }
 
+  // Once a part is TOO ROUGH at the first cutoff or a longer one, no cutoff after that passes it.
+  claim if says(result[at], "WITHIN LIMIT") {
+    every other: Cutoff {
+      if found.job.first_cutoff().length <= other.length <= found.cutoff.length {
+        not inspection.is_too_rough_at(other, found.trace, found.job)
+      }
+    }
+  }
+
   var lines = found.cautions()
     .map(caution => line("Caution", caution_text(found, caution), Style { color: :yellow }))
   lines.push(verdict(found))
