@@ -15,7 +15,7 @@
 8. I never get a verdict on heights whose unit neither the file nor I stated.
 9. Pressing `c` never gets me WITHIN LIMIT at a shorter cutoff than I started with.
 10. With `--scratch`, every valley between the ends that's deeper than I asked is listed once, and no other is. A trace that's NOT MEASURED lists none.
-11. A longer cutoff never gets me WITHIN LIMIT for a part that's TOO ROUGH at the one that I started with.
+11. Once a part is TOO ROUGH at my first cutoff or a longer one, no cutoff longer than that passes it.
 12. I'm advised a feed or nose only when marks match my feed, and only one whose estimate is at most 90% of my limit. Marks match whenever the Feed line has a spacing, whatever the Marks line says.
 13. Feed, Wave and Rest add up to the roughness at every used sample, and their shares to 100%.
 14. Neither `w` nor `--nose` changes another finding, or hides a caution or magnification.
@@ -36,7 +36,7 @@
 - The screen has a caution if Ra rests on fewer than five lengths, if the cutoff is shorter than ISO 4288 uses for the feed or for the marks that were found, or if the samples are too far apart to show the feed. Only the two about the cutoff can withhold a verdict.
 - The cursors start on two neighboring marks, or at the trace's ends if it has no marks. A mark's stop is its crest, or its floor if the floors are far more evenly spaced, as with grooves. Jumps go round from the last mark or scratch to the first. A band that's too tall slides to keep the active cursor in view.
 - A short terminal shows only the selected band, and then loses the lines below it, from the bottom. The cautions are above the verdict, so it's lost before they are.
-- NO VERDICT ends `too rough at the first cutoff` only where it would otherwise read WITHIN LIMIT. If the cutoff is also too short, it ends `a longer cutoff is needed`, or at 8 mm `give --cutoff 8 to judge it`.
+- NO VERDICT ends with the first of these that applies: `a longer cutoff is needed` (at 8 mm, `give --cutoff 8 to judge it`), `too rough at the first cutoff`, and `too rough at a shorter cutoff`.
 - `w` stays on or off as the cutoff changes, and can be switched while the trace is NOT MEASURED. The chart gives up rows for its lines, so a fitted band may be magnified less. It never gives up a band: the heading and then the last lines are lost first.
 - Like Cursors, the Stretch line is cut between words on a narrow terminal, and `w` doesn't hide it while the trace is NOT MEASURED. One sample is enough for an Ra, which reads `from 1 sample`.
 - The best-fitting sine is the least-squares one of any spacing, with no offset. So what a curve leaves in the band can be the best sine, and then there's no wave. Its repeats are counted to a hundredth.

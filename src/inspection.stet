@@ -36,8 +36,8 @@ pub type Inspection {
   pub readonly layout: Layout,
   pub readonly bands: Bands,
   pub readonly measurement: Measurement,
-  // What's measured at the cutoff that the viewer starts with.
-  pub readonly first_measurement: Measurement,
+  // Of the shorter cutoffs from the first one up, the shortest at which the part is too rough.
+  pub readonly earlier_failure: Cutoff?,
   // These two are only looked for in a trace that could be measured.
   pub readonly pattern: Pattern?,
   pub readonly scratches: List<Scratch>,
@@ -58,7 +58,9 @@ pub type Inspection {
   claim if @measurement is :measured(finish) {
     finish.is_within_limit == (finish.ra <= @job.limit.units)
   }
-  claim @first_measurement == measure_at(@job.first_cutoff(), @trace, @job)
+  // Earlier cutoffs are judged just as this one is.
+  claim @measurement == measure_at(@cutoff, @trace, @job)
+  claim is_failure_before(@cutoff, @earlier_failure, @trace, @job)
   // A trace that can't be measured has no other findings either.
   claim @measurement is :measured(_) or (@pattern is none and @scratches.is_empty())
   // No mark or scratch is in an unreliable end.
@@ -80,27 +82,39 @@ pub type Inspection {
         <= @job.feed.units * @job.tolerance.units)
   }
 
-// `known` saves filtering the trace again at the first cutoff, if that's been done.
-pub fn Inspection.new(
-  take trace: Trace,
-  job: Job,
-  cutoff: Cutoff,
-  known: Measurement? = none,
-) -> Inspection {
-  proved require known is none or known == measure_at(job.first_cutoff(), trace, job)
+pub fn Inspection.new(take trace: Trace, job: Job, cutoff: Cutoff) -> Inspection {
+  claim identical(result.trace, old trace) and result.job == job and result.cutoff == cutoff
+
+  earlier_failure = Cutoff.all.first_where(other => {
+    job.first_cutoff().length <= other.length < cutoff.length
+      and measure_at(other, trace, job).is_too_rough()
+  })
+
+  inspect(trace, job, cutoff, earlier_failure)
+}
+
+// This passes on what's known of the shorter cutoffs, so that the trace is filtered only once.
+pub fn Inspection.at_next_cutoff(self) -> Inspection {
+  next = @cutoff.next()
+  earlier_failure = if not (@job.first_cutoff().length <= @cutoff.length < next.length) {
+    none
+  } else if @earlier_failure is none and @measurement.is_too_rough() {
+    some(@cutoff)
+  } else {
+    @earlier_failure
+  }
+
+  inspect(copy @trace, @job, next, earlier_failure)
+}
+
+fn inspect(take trace: Trace, job: Job, cutoff: Cutoff, earlier_failure: Cutoff?) -> Inspection {
+  proved require is_failure_before(cutoff, earlier_failure, trace, job)
 
   claim identical(result.trace, old trace) and result.job == job and result.cutoff == cutoff
 
   layout = Layout.new(trace.heights.size, cutoff.samples(trace.step))
   separated = bands.separate(trace.heights, layout.per_length)
   measurement = roughness.measure(separated.roughness, layout, job.limit.units)
-  first = job.first_cutoff()
-  first_measurement = if cutoff == first {
-    measurement
-  } else {
-    known else measure_at(first, trace, job)
-  }
-
   is_measured = measurement is :measured(_)
   pattern = if is_measured { find_pattern(separated, layout, trace.step, job) } else { none }
   per_mark = pattern.map(repeating => nearest(F64(repeating.spacing) / trace.step))
@@ -120,15 +134,25 @@ pub fn Inspection.new(
     layout,
     bands: separated,
     measurement,
-    first_measurement,
+    earlier_failure,
     pattern,
     scratches: found,
     deepest_valley,
   }
 }
 
-pub fn Inspection.at_next_cutoff(self) -> Inspection {
-  Inspection.new(copy @trace, @job, @cutoff.next(), @first_measurement)
+// Whether `failure` is the shortest cutoff at which the part is too rough, from the first one up to
+// but not including `cutoff`, or is none if there isn't one.
+spec fn is_failure_before(cutoff: Cutoff, failure: Cutoff?, trace: Trace, job: Job) -> Bool {
+  first = job.first_cutoff()
+  (if failure is some(failed) {
+    first.length <= failed.length < cutoff.length and is_too_rough_at(failed, trace, job)
+  })
+    and every other: Cutoff {
+      if first.length <= other.length < (failure else cutoff).length {
+        not is_too_rough_at(other, trace, job)
+      }
+    }
 }
 
 pub spec fn is_too_rough_at(cutoff: Cutoff, trace: Trace, job: Job) -> Bool {
@@ -190,17 +214,14 @@ fn Inspection.needs_longer_cutoff(self) -> Bool {
 }
 
 // Why a part whose Ra is within the limit isn't passed.
-pub type Doubt = cutoff_too_short | too_rough_at_first
+pub type Doubt = cutoff_too_short | too_rough_at_first | too_rough_at_shorter
 
 pub fn Inspection.doubt(self) -> Doubt? {
   if @needs_longer_cutoff() { return :cutoff_too_short }
 
   // A longer cutoff has longer ends, which can leave out a rough patch.
-  if @first_measurement is :measured(first) and first.ra > @job.limit.units {
-    return :too_rough_at_first
-  }
-
-  none
+  failed = try @earlier_failure
+  if failed == @job.first_cutoff() { :too_rough_at_first } else { :too_rough_at_shorter }
 }
 
 // Giving the tool's nose changes no finding.
@@ -209,7 +230,7 @@ pub proof fn nose_changes_nothing(trace: Trace, job: Job, nose: Nose, cutoff: Cu
       and Inspection.new(copy trace, Job { ..job, nose }, cutoff) returns given {
     given.bands == without.bands
       and given.measurement == without.measurement
-      and given.first_measurement == without.first_measurement
+      and given.earlier_failure == without.earlier_failure
       and identical(given.pattern, without.pattern)
       and given.scratches == without.scratches
       and given.deepest_valley == without.deepest_valley

@@ -100,13 +100,17 @@ test "a caution starts just past its threshold" {
   expect Inspection.new(trace_of(4799, _ => 0.0), job(0.2), :usual).cautions() == [:few_lengths]
 }
 
-test "the first cutoff's measurement is the same however another cutoff is reached" {
-  first = Inspection.new(demo.shaft(), job(0.2), :usual)
-  var found = copy first
+test "an earlier failure is the same however a cutoff is reached" {
+  // The shaft's Ra is under 1.6 µm at the two shortest cutoffs, and over it at the next two.
+  first = each(Cutoff.all)
+  given = Job { ..job(0.2), cutoff: first }
+  failed = if first is :finest | :fine { Cutoff.usual } else { first }
+  var found = Inspection.new(demo.shaft(), given, first)
   for _ in Cutoff.all {
     found = found.at_next_cutoff()
-    expect found.first_measurement == first.measurement
-    expect found == Inspection.new(demo.shaft(), job(0.2), found.cutoff)
+    expect found.earlier_failure
+      == if found.cutoff.length > failed.length { some(failed) } else { none }
+    expect found == Inspection.new(demo.shaft(), given, found.cutoff)
   }
 }
 

@@ -134,11 +134,13 @@ test "the screen agrees with a plain measurement of the file" (seed: u16) {
   }
 
   if figures.ra < 1.1995 {
-    first = plain.inspect(microns, F64(step) / 1000.0, F64(cutoffs[chosen])).figures
+    earlier = cutoffs[chosen..]
+      .filter(other => other < cutoff)
+      .filter_map(other => plain.inspect(microns, F64(step) / 1000.0, F64(other)).figures)
     is_shorter = cutoff < cutoffs[chosen]
     is_withheld = shown.contains("NO VERDICT")
-    if is_shorter or (first is some(rough) and rough.ra > 1.2005) { expect is_withheld }
-    if not is_shorter and (first?.ra else 0.0) < 1.1995 { expect not is_withheld }
+    if is_shorter or earlier.any(other => other.ra > 1.2005) { expect is_withheld }
+    if not is_shorter and earlier.all(other => other.ra < 1.1995) { expect not is_withheld }
     expect shown.contains("WITHIN LIMIT") != is_withheld
       and shown.contains("≤ 1.200 µm") != is_withheld
   }

@@ -34,7 +34,10 @@ spec fn is_too_short(found: Inspection) -> Bool {
 }
 
 spec fn was_too_rough(found: Inspection) -> Bool {
-  found.first_measurement is :measured(first) and first.ra > found.job.limit.units
+  any other: Cutoff {
+    found.job.first_cutoff().length <= other.length < found.cutoff.length
+      and inspection.is_too_rough_at(other, found.trace, found.job)
+  }
 }
 
 // A small screen loses the last lines, so the cautions come before the verdict that they qualify.
@@ -61,7 +64,9 @@ pub fn findings(found: Inspection) -> List<Line> {
   }
 
   // No other cutoff passes a part that failed at that one.
-  claim if was_too_rough(found) { not says(result[at], "WITHIN LIMIT") }
+  claim if inspection.is_too_rough_at(found.job.first_cutoff(), found.trace, found.job) {
+    not says(result[at], "WITHIN LIMIT")
+  }
 
   // Once a part is TOO ROUGH at the first cutoff or a longer one, no cutoff after that passes it.
   claim if says(result[at], "WITHIN LIMIT") {
@@ -175,9 +180,10 @@ fn verdict(found: Inspection) -> Line {
 }
 
 table doubt_text(doubt: Doubt, cutoff: Cutoff) -> Str {
-  :cutoff_too_short   | :coarsest => "give --cutoff 8 to judge it"
-  :cutoff_too_short   | _         => "a longer cutoff is needed"
-  :too_rough_at_first | _         => "too rough at the first cutoff"
+  :cutoff_too_short     | :coarsest => "give --cutoff 8 to judge it"
+  :cutoff_too_short     | _         => "a longer cutoff is needed"
+  :too_rough_at_first   | _         => "too rough at the first cutoff"
+  :too_rough_at_shorter | _         => "too rough at a shorter cutoff"
 }
 
 fn caution_text(found: Inspection, caution: Caution) -> Text {

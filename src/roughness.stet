@@ -10,6 +10,10 @@ pub data Roughness { ra: Nanometers, rz: Nanometers, is_within_limit: Bool }
 
 pub type Measurement = measured(Roughness) | too_short | too_coarse
 
+pub fn Measurement.is_too_rough(self) -> Bool {
+  self is :measured(finish) and not finish.is_within_limit
+}
+
 pub fn can_measure(layout: Layout) -> Bool {
   layout.lengths >= 1 and layout.per_length >= min_samples_per_length
 }
