@@ -540,6 +540,40 @@ test "chatter is told apart from the feed marks" {
 const find_wave = "no feed to suggest; find the wave's cause"
 const no_advice = "no advice from this measurement"
 
+// Whether Marks has these words, with a spacing that's within 0.0005 mm of this one.
+fn has_marks(shown: Str, words: Str, spacing: F64) -> Bool {
+  figure(shown, "Marks    {words}  every ") is some(read) and read.is_near(spacing, 0.0005)
+}
+
+test "ripples with a weaker wave have their own spacing, unless it's at every third one" {
+  run_as_written()
+  (weaker, feed, words, spacing) = each(
+    (0.27, "0.3", "NOT THE FEED", 0.1),
+    (0.26, "0.3", "NOT THE FEED", 0.1),
+    (0.28, "0.3", "NOT THE FEED", 0.1),
+    (0.3, "0.3", "FROM THE FEED", 0.3),
+    (0.27, "0.1", "FROM THE FEED", 0.1),
+  )
+  save_part(in_microns, x => wave(x, 0.1, 1.0) + wave(x, weaker, 0.9))
+  expect has_marks(screen_of("part.csv --feed {feed} --limit 0.7"), words, spacing)
+}
+
+test "no feed is advised for two patterns when neither matches it" {
+  run_as_written()
+  save_part(in_microns, x => wave(x, 0.1, 1.0) + wave(x, 0.27, 0.9))
+  shown = screen_of("part.csv --feed 0.3 --limit 0.7", "w")
+  expect has_finish(shown, "TOO ROUGH", 0.769) and line_of(shown, "Feed") == "none"
+  expect line_of(shown, "Wave").contains("every 0.1000 mm") and line_of(shown, "Try") == find_wave
+}
+
+test "weaker chatter doesn't disown the feed marks" {
+  run_as_written()
+  save_part(in_microns, x => arcs(x, 0.2) + wave(x, 0.37, 2.3))
+  shown = screen_of("part.csv --feed 0.2 --limit 3.2")
+  expect has_marks(shown, "FROM THE FEED", 0.2)
+  expect has_finish(shown, "WITHIN LIMIT", 1.978) and not shown.contains("Caution")
+}
+
 test "feed marks are found under stronger chatter" {
   run_as_written()
   save_part(in_microns, x => arcs(x, 0.2) + wave(x, 0.53, 4.0))
