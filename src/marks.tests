@@ -1,3 +1,4 @@
+import random
 import ./bands as separation
 import ./stylus { Height }
 import ./surfaces { Damage, added, drawn_part, groove, ground, scallop, surface, wave }
@@ -69,6 +70,27 @@ test "the stronger of two patterns is the dominant one" {
   (feed, chatter) = each((2000.0, 1200.0), (1200.0, 2000.0))
   heights = surface(4800, x => wave(x, 200.0, feed) + wave(x, 310.0, chatter))
   expect has_period(heights, if feed > chatter { 200.0 } else { 310.0 })
+}
+
+test "two patterns get the stronger one's spacing, or a multiple that the weaker one has" {
+  var rng = random.new(each(0..120))
+  (period, phase) = (30.0 + 120.0 * rng.float(), 1000.0 * rng.float())
+  weaker = 750.0 + 200.0 * rng.float()
+
+  // The weaker wave is anywhere up to four times as long, or at a larger whole multiple.
+  ratio = if rng.below(4) > 0 { 1.3 + 2.7 * rng.float() } else { F64(4 + rng.below(6)) }
+  heights = surface(5601, x => wave(x, period, 1000.0) + wave(x + phase, ratio * period, weaker))
+  times = (marks_in(heights) else panic("no marks")).period / period
+  expect times.is_near(1.0, 0.005) or [2.0, 3.0].any(multiple => {
+    ratio.is_near(multiple, 0.05 * multiple) and times.is_near(multiple, 0.05 * multiple)
+  })
+}
+
+test "a weaker wave gives its multiple only from within 5%" {
+  (multiple, off) = (each(2.0, 3.0), each(-0.051, -0.049, 0.0, 0.049, 0.051))
+  heights =
+    surface(5601, x => wave(x, 100.0, 1000.0) + wave(x, 100.0 * multiple * (1.0 + off), 950.0))
+  expect has_period(heights, if off.abs() < 0.05 { 100.0 * multiple } else { 100.0 })
 }
 
 test "a deep scratch doesn't hide the marks" {
