@@ -28,7 +28,7 @@
 - A trace loads however far apart its samples are. But positions that are rounded too coarsely, such as a 0.125 µm step that's written to 0.1 µm, are refused as uneven. Such a trace's heights load with `--step`.
 - With `--scratch`, a valley is an unbroken run of samples below the mean line, and one that runs into an unreliable end is judged by its part between the ends. A scratch, or the deepest valley, is placed at its lowest sample, the leftmost on a tie.
 - Without `--scratch`, a scratch is a valley more than twice as deep as the surface's usual valleys, and more than 0.1 µm deep. So a nick in the crest of a feed mark isn't one, and nor is the dip beside a burr or a shoulder. The unreliable ends aren't searched.
-- Marks have a spacing only if they repeat at least five times in the complete lengths, are at least four samples apart and are no more than a cutoff apart. Of two patterns, only the stronger is reported. If the surface repeats only at every second or third ripple, that's the spacing. A multiple or a fraction of the feed doesn't match it.
+- Marks have a spacing only if they repeat at least five times in the complete lengths, are at least four samples apart and are no more than a cutoff apart. Of two patterns, the stronger one's spacing is given. Two or three times that is given only if the weaker one is within 5% of that multiple, whatever `--tolerance` is, and is nearly as strong. A multiple or a fraction of the feed doesn't match it.
 - A trace is measured only if it has a complete sampling length, with at least 20 samples in it. Otherwise its bands are still drawn, but marks and scratches aren't looked for, even with `--scratch`.
 - A sampling length is the whole number of samples that's nearest to the cutoff. Heights are rounded to a nanometer, and there's no short-wave (λs) filter.
 - Ra, Rz and the marks' difference from the feed are rounded up, so a figure on the screen never contradicts the verdict beside it. A figure that's exactly at its limit passes.

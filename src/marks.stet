@@ -23,6 +23,12 @@ const compared_marks = 3
 // Neighbors are unlike if their likeness is under this share of that of marks further apart.
 const unlike_share = 0.4
 
+// A wave is at a multiple of a period if it's within this share of that multiple.
+const multiple_tolerance = 0.05
+
+// A peak with under this share of the strongest wave's amplitude isn't a sign of wider marks.
+const evidence_share = 0.5
+
 // `period` is in samples. `stops` has the same point of each mark, from left to right.
 pub data Marks { period: F64, stops: List<Size> }
 
@@ -41,7 +47,7 @@ pub fn find(bands: Bands, layout: Layout) -> Marks? {
 
 fn regular_period(values: [F64], bands: Bands, layout: Layout) -> F64? {
   longest = min(F64(values.size) / min_repeats, F64(layout.per_length))
-  period = whole_period(bands, layout, try dominant_period(values, longest))
+  period = whole_period(values, bands, layout, try dominant_period(values, longest))
   if period > longest { return none }
   if regularity(values, period) < needed_regularity(F64(values.size) / period) { return none }
 
@@ -80,7 +86,10 @@ fn dominant_period(values: [F64], longest: F64) -> F64? {
   if peaks.any(wave => is_side_lobe(strongest, wave)) { return none }
 
   fundamental = try waves.first_where(wave => {
-    wave.amplitude >= fundamental_share * strongest.amplitude and is_harmonic(strongest, wave)
+    wave.amplitude >= fundamental_share * strongest.amplitude
+      and is_harmonic(strongest, wave)
+      and (nearest(wave.period / strongest.period) <= compared_marks
+        or has_more_harmonics(wave, strongest, waves))
   })
 
   if nearest(fundamental.period) >= min_samples_per_mark { fundamental.period } else { none }
@@ -96,10 +105,18 @@ fn is_harmonic(wave: Wave, fundamental: Wave) -> Bool {
   ratio.is_near(ratio.round(), 0.05)
 }
 
+// Narrow grooves have many strong harmonics. Two waves with no others are two patterns.
+fn has_more_harmonics(fundamental: Wave, strongest: Wave, waves: [Wave]) -> Bool {
+  waves.count(
+    wave => wave.amplitude >= evidence_share * strongest.amplitude
+      and is_harmonic(wave, fundamental)
+  ) > 2
+}
+
 // The filter weakens a wide pattern more than its harmonics, so the strongest wave may be a half or
 // a third of the true spacing. Then neighboring marks are unlike, and the unfiltered surface has
 // the longer wave. Either sign can have another cause, such as chatter or waviness.
-fn whole_period(bands: Bands, layout: Layout, period: F64) -> F64 {
+fn whole_period(values: [F64], bands: Bands, layout: Layout, period: F64) -> F64 {
   (first, end) = (layout.head, layout.used_end())
   filtered = bands.roughness[first..end]
   unfiltered = List.filled_by(end - first, i => F64(bands.leveled_height(first + i)))
@@ -116,10 +133,24 @@ fn whole_period(bands: Bands, layout: Layout, period: F64) -> F64 {
           >= fundamental_share * amplitude_at(unfiltered[from..to], period)
     })
 
-    if 2 * votes.count(vote => vote) > votes.size { return longer }
+    if 2 * votes.count(vote => vote) <= votes.size { continue }
+
+    // Two repeats are too few to tell that wave from one that's only near it. The whole trace can,
+    // once its scratches are cut off.
+    undamaged = List.filled_by(values.size, i => values[i] + F64(bands.waviness[first + i]))
+    if has_wave_at(longer, undamaged, evidence_share * amplitude_at(undamaged, period)) {
+      return longer
+    }
   }
 
   period
+}
+
+fn has_wave_at(period: F64, values: [F64], least_amplitude: F64) -> Bool {
+  spectral_peaks(values).any(
+    wave => wave.amplitude >= least_amplitude
+      and wave.period.is_near(period, multiple_tolerance * period)
+  )
 }
 
 // Adds up the products of the first half of the heights with those that are this far along.
