@@ -757,6 +757,26 @@ test "a stretch follows the cursors, whichever is on the left" {
   expect has_stretch(screen_of(torn_job, keys), positions, ra, samples)
 }
 
+test "a stretch counts only the complete lengths that lie wholly in it" {
+  run_as_written()
+  (left, right, words) = each(
+    (1500, 3300, "1.5000 to 3.3000 mm  Ra 1.906 µm from 800 of 1800 samples"),
+    (2000, 2800, "2.0000 to 2.8000 mm  Ra 1.918 µm from 800 samples"),
+    (2000, 2799, "2.0000 to 2.7990 mm  not measured"),
+    (2100, 2500, "2.1000 to 2.5000 mm  not measured"),
+  )
+  save_torn_part([left, right])
+  expect line_of(screen_of(torn_job, "ss sr"), "Stretch") == words
+}
+
+test "a stretch says that it leaves out the ends" {
+  run_as_written()
+  save_torn_part([1500, 3300])
+  shown = screen_of(torn_job, "\x1b[F \x1b[Hr")
+  expect line_of(shown, "Stretch") == "0.0000 to 5.6000 mm  Ra 0.854 µm from 4800 of 5600 samples"
+  expect shown.contains("WITHIN LIMIT  Ra 0.854 µm")
+}
+
 test "two cursors on one sample have no stretch to measure" {
   run_as_written()
   save_torn_part()
