@@ -45,8 +45,11 @@ pub fn stretch(heights: [F64], step: F64, cutoff: F64, a: Int, b: Int) -> (F64, 
 
   leveled = List.filled_by(heights.size, i => heights[i] - whole.tilt * step * F64(i) / 1000.0)
   var distances = List<F64>()
-  for i in whole.start..heights.size - whole.end - whole.incomplete {
-    if a <= i < b or b <= i < a {
+  for length in 0..whole.lengths {
+    first = whole.start + length * whole.per_length
+    if first < min(a, b) or first + whole.per_length > max(a, b) { continue }
+
+    for i in first..first + whole.per_length {
       distances.push((leveled[i] - mean_line(leveled, i, whole.per_length)).abs())
     }
   }

@@ -88,6 +88,9 @@ pub fn measure_stretch(heights: [Nanometers], layout: Layout, from: Size, to: Si
         <= found.ra * count
   }
 
+  // It never rests on part of a sampling length.
+  claim if result is some(found) { found.samples % layout.per_length == 0 }
+
   (start, end) = (max(from, layout.head), min(to, layout.used_end()))
   if not can_measure(layout) or start >= end { return none }
 

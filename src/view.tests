@@ -441,7 +441,8 @@ test "the Stretch line agrees with a plain measurement, after any keys" (seed: u
   // Each height is rounded by up to half a nanometer, and Ra is then rounded up.
   expect reading.trim_prefix("Ra ").cut(' ').0.to_float() is some(read)
     and -0.5 <= 1000.0 * (read - ra) <= 1.5
-  expect reading.contains(" µm from {samples} sample")
+  of_all = if samples == (a - b).abs() { "" } else { " of {(a - b).abs()}" }
+  expect reading.ends_with(" µm from {samples}{of_all} samples")
 }
 
 test "a stretch can be a single sample" {
