@@ -1,11 +1,7 @@
 # Notes
 
-## Open questions
-- **Should a stretch's Ra count samples in an unreliable end or the incomplete length?** It doesn't. The stretch runs from cursor to cursor, but rule 1 and SPEC.md keep those samples out of roughness. The line still gives both cursors' positions, its count is of the samples that are left, and with none left it reads `not measured`.
-- **Should a stretch have to hold whole sampling lengths?** It needn't. Rule 1 is taken to allow any sample that's in one of the trace's complete lengths, so that a patch shorter than a cutoff can be measured.
-
 ## Rules that must always hold
-1. My roughness figure comes from complete sampling lengths only, and never from the unreliable ends. A stretch's Ra uses no other samples either.
+1. Every Ra, a stretch's included, comes from whole sampling lengths only, and never from the unreliable ends.
 2. Every sample is accounted for: the counts shown as used and as excluded add up to my trace.
 3. A part that's over the drawing's limit is never called good, and a trace that can't be measured gets no verdict.
 4. Marks are blamed on my tool's advance only when their spacing matches it within tolerance.
@@ -38,7 +34,7 @@
 - A short terminal shows only the selected band, and then loses the lines below it, from the bottom. The cautions are above the verdict, so it's lost before they are.
 - NO VERDICT ends with the first of these that applies: `a longer cutoff is needed` (at 8 mm, `give --cutoff 8 to judge it`), `too rough at the first cutoff`, and `too rough at a shorter cutoff`.
 - `w` stays on or off as the cutoff changes, and can be switched while the trace is NOT MEASURED. The chart gives up rows for its lines, so a fitted band may be magnified less. It never gives up a band: the heading and then the last lines are lost first.
-- Like Cursors, the Stretch line is cut between words on a narrow terminal, and `w` doesn't hide it while the trace is NOT MEASURED. One sample is enough for an Ra, which reads `from 1 sample`.
+- Like Cursors, the Stretch line is cut between words on a narrow terminal, and `w` doesn't hide it while the trace is NOT MEASURED.
 - The best-fitting sine is the least-squares one of any spacing, with no offset. So what a curve leaves in the band can be the best sine, and then there's no wave. Its repeats are counted to a hundredth.
 - The shares are rounded down, and the points that are left go to the parts that lost most. Try compares Wave's and Rest's as they're shown. A part's Ra is rounded to the nearest nanometer.
 - The ideal Ra, Wave's turns and the estimates use the feed that I gave, and not the spacing that was found.

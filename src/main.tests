@@ -814,7 +814,7 @@ test "a stretch from end to end has the Ra in Finish, from the samples that are 
   save_torn_part()
   shown = screen_of(torn_job, "r\x1b[F \x1b[H")
   expect shown.contains("WITHIN LIMIT  Ra 0.858 µm") and shown.contains("6 × 800 used")
-  expect line_of(shown, "Stretch") == "0.0000 to 5.6000 mm  Ra 0.858 µm from 4800 samples"
+  expect line_of(shown, "Stretch") == "0.0000 to 5.6000 mm  Ra 0.858 µm from 4800 of 5600 samples"
 }
 
 test "Ctrl-C isn't a success" {

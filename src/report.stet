@@ -128,13 +128,18 @@ fn stretch_line(found: Inspection, left: Size, right: Size) -> Line {
   from = millimeters(found.trace.position(left)).trim_suffix(" mm")
   to = millimeters(found.trace.position(right))
   stretch = roughness.measure_stretch(found.bands.roughness, found.layout, left, right)
-  line("Stretch", "{from} to {to}", Style { color: :yellow }, "  {stretch_text(stretch)}")
+  line(
+    "Stretch",
+    "{from} to {to}",
+    Style { color: :yellow },
+    "  {stretch_text(stretch, right - left)}",
+  )
 }
 
-fn stretch_text(stretch: Stretch?) -> Text {
+fn stretch_text(stretch: Stretch?, all_samples: Int) -> Text {
   measured = stretch else return "not measured"
-  noun = if measured.samples == 1 { "sample" } else { "samples" }
-  "Ra {microns(measured.ra)} from {measured.samples} {noun}"
+  of_all = if measured.samples < all_samples { " of {all_samples}" } else { "" }
+  "Ra {microns(measured.ra)} from {measured.samples}{of_all} samples"
 }
 
 fn turns(distance: Nanometers, job: Job) -> Text {

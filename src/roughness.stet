@@ -71,13 +71,14 @@ fn measured(used: [Nanometers], layout: Layout, limit: Nanometers) -> Measuremen
 // The Ra of a part of the trace, and how many samples it rests on.
 pub data Stretch { ra: Nanometers, samples: Size }
 
-// Measures the samples `from..to` of the roughness band. Those in an unreliable end or an
-// incomplete length are left out, as they are for the whole part.
+// Measures those of the roughness band's complete lengths that lie wholly in the samples
+// `from..to`.
 pub fn measure_stretch(heights: [Nanometers], layout: Layout, from: Size, to: Size) -> Stretch? {
   require heights.size == layout.total
 
-  spec first = max(from, layout.head)
-  spec count = min(to, layout.total - layout.tail - layout.leftover) - first
+  spec within = layout.lengths_within(from, to)
+  spec first = layout.head + within.0 * layout.per_length
+  spec count = (within.1 - within.0) * layout.per_length
   claim (result is not none) == (layout.lengths >= 1 and layout.per_length >= 20 and count >= 1)
 
   // Ra is the exact mean of as many samples as it says, rounded up.
@@ -91,10 +92,11 @@ pub fn measure_stretch(heights: [Nanometers], layout: Layout, from: Size, to: Si
   // It never rests on part of a sampling length.
   claim if result is some(found) { found.samples % layout.per_length == 0 }
 
-  (start, end) = (max(from, layout.head), min(to, layout.used_end()))
-  if not can_measure(layout) or start >= end { return none }
+  (first_length, end_length) = layout.lengths_within(from, to)
+  if not can_measure(layout) or first_length >= end_length { return none }
 
-  Stretch { ra: mean_deviation(heights[start..end]), samples: end - start }
+  used = heights[layout.start_of(first_length)..layout.start_of(end_length)]
+  Stretch { ra: mean_deviation(used), samples: used.size }
 }
 
 // This is Ra. Rounding up means that the figure in Finish is over the limit just when the part is.

@@ -35,19 +35,18 @@ test "there's no verdict without a complete, finely sampled length" {
 }
 
 test "a stretch has its first sample but not its last, and its Ra is rounded up" {
-  heights = List.filled(20, 9000) + [-300, 100, 0] + List.filled(44, 9000)
-  expect measure_stretch(heights, Layout.new(67, 20), 20, 23) == Stretch { ra: 134, samples: 3 }
-  expect measure_stretch(heights, Layout.new(67, 20), 20, 21) == Stretch { ra: 300, samples: 1 }
+  heights = List.filled(10, 9000) + [-301, 100] + List.filled(18, 0) + List.filled(37, 9000)
+  expect measure_stretch(heights, Layout.new(67, 20), 10, 30) == Stretch { ra: 21, samples: 20 }
 }
 
-test "a stretch leaves out the unreliable ends and the incomplete length" (excluded: i32) {
+test "a stretch leaves out the unreliable ends and any part of a length" (excluded: i32) {
   heights = List.filled(10, Int(excluded)) + List.filled(40, -200) + List.filled(17, Int(excluded))
-  (from, to, samples) = each((0, 66, 40), (9, 11, 1), (49, 51, 1), (30, 55, 20))
+  (from, to, samples) = each((0, 66, 40), (9, 49, 20), (11, 51, 20), (30, 55, 20))
   expect measure_stretch(heights, Layout.new(67, 20), from, to) == Stretch { ra: 200, samples }
 }
 
-test "a stretch with no sample in a complete length has no Ra" {
-  (from, to) = each((30, 30), (0, 10), (50, 57), (57, 66))
+test "a stretch that holds no complete length has no Ra" {
+  (from, to) = each((30, 30), (0, 10), (50, 57), (57, 66), (9, 11), (49, 51), (10, 29), (11, 49))
   expect measure_stretch(List.filled(67, 200), Layout.new(67, 20), from, to) is none
 }
 

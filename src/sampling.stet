@@ -77,3 +77,18 @@ pub fn Layout.used_end(self) -> Size { @head + @used() }
 pub fn Layout.reliable_end(self) -> Size { @total - @tail }
 
 pub fn Layout.is_used(self, sample: Int) -> Bool { @head <= sample < @used_end() }
+
+// The complete lengths are numbered from 0.
+pub fn Layout.start_of(self, length: Int) -> Int { @head + length * @per_length }
+
+// Returns `first` and `end` such that the complete lengths `first..end` are those that lie wholly
+// in the samples `from..to`.
+pub fn Layout.lengths_within(self, from: Size, to: Size) -> (Size, Size) {
+  claim result.1 <= @lengths
+  claim every length in 0..@lengths {
+    (result.0 <= length < result.1)
+      == (from <= @head + length * @per_length and @head + (length + 1) * @per_length <= to)
+  }
+
+  (max(from - @head, 0).ceil_div(@per_length), min(max(to - @head, 0) / @per_length, @lengths))
+}

@@ -445,10 +445,9 @@ test "the Stretch line agrees with a plain measurement, after any keys" (seed: u
   expect reading.ends_with(" µm from {samples}{of_all} samples")
 }
 
-test "a stretch can be a single sample" {
+test "a stretch of a single sample isn't measured" {
   shown = screen(app_for(demo.shaft()), "rM" + "+".repeat(20) + right)
-  expect stretch_line(shown).starts_with("Stretch  0.4700 to 0.4710 mm  Ra ")
-  expect stretch_line(shown).ends_with(" µm from 1 sample")
+  expect stretch_line(shown) == "Stretch  0.4700 to 0.4710 mm  not measured"
 }
 
 test "neither r nor moving a cursor changes the verdict, the counts, a caution or the advice" {

@@ -67,8 +67,8 @@ play(["long.csv", "--feed", "0.1", "--limit", "1.6"], [
     ("s", ["1 of 1", "B at 2.0750 mm"]),
     ("+++++", ["H ×10 "]),
     ("c", ["39 × 25000 used of 1000000"]),
-    ("\x1b[H \x1b[Fr", ["0.0000 to 99.9999 mm", "Ra 1.27", "from 975000 samples"]),
-    (" s", ["2.0750 to 99.9999 mm", "from 966750 samples"]),
+    ("\x1b[H \x1b[Fr", ["0.0000 to 99.9999 mm", "Ra 1.27", "from 975000 of 999999 samples"]),
+    (" s", ["2.0750 to 99.9999 mm", "from 950000 of 979249 samples"]),
     ("w", ["no change needed"]),
 ])
 
