@@ -471,6 +471,18 @@ fn has_cause(shown: Str, title: Str, share: Int, ra: F64, spacing: F64? = none) 
     }
 }
 
+test "how far the marks are off the feed is given to the nearest tenth" {
+  run_as_written()
+  (feed, words) = each(
+    ("0.2", "FROM THE FEED  every 0.2000 mm, 0.0%"),
+    ("0.196", "FROM THE FEED  every 0.2000 mm, 2.0%"),
+    ("0.1904", "NOT THE FEED  every 0.2000 mm, 5.1%"),  // 5.04%, which mustn't read as allowed
+  )
+  save_part(in_microns, x => arcs(x, 0.2))
+  shown = screen_of("part.csv --feed {feed} --limit 1.6")
+  expect line_of(shown, "Marks") == "{words} off the feed (5% allowed)"
+}
+
 test "plain feed marks are all Feed" {
   run_as_written()
   save_part(in_microns, x => arcs(x, 0.2))
