@@ -46,6 +46,26 @@ test "another job gets other verdicts" {
   expect shown.contains("NOT THE FEED") and not shown.contains("FROM THE FEED")
 }
 
+test "the marks' percentage is the nearest tenth that agrees with the words beside it" {
+  (feed, tolerance) = (189_000 + 173 * each(0..130), each(0, 25, 50))
+  job = Job {
+    feed: units.Millimeters.units(feed),
+    limit: 1.6,
+    tolerance: inspection.Percent.units(tolerance),
+  }
+
+  trace = Trace { ..trace_of(240, x => surfaces.wave(x, 10.0, 1000.0)), step: 20_000.0 }
+  app = app_with(trace, job)
+  pattern = app.inspection.pattern else panic("no marks")
+  exact = 1000.0 * (F64(pattern.spacing) / F64(feed) - 1.0).abs()
+  is_within = exact <= F64(tolerance)
+  tenths = List.filled_by(100, i => i).filter(i => (i <= tolerance) == is_within)
+  best = tenths.min_by(i => (F64(i) - exact).abs()) else panic("no figure agrees")
+  shown = screen(app)
+  expect shown.contains(if is_within { "FROM THE FEED" } else { "NOT THE FEED" })
+  expect shown.contains(" {best / 10}.{best % 10}% off the feed")
+}
+
 test "a ground surface has nothing to blame" {
   shown = screen(app_for(Trace { step: 1000.0, heights: ground(4800, 1, 5.0, 300.0) }))
   expect shown.contains("no regular spacing") and shown.contains("none stand out")
