@@ -27,7 +27,7 @@
 - Marks have a spacing only if they repeat at least five times in the complete lengths, are at least four samples apart and are no more than a cutoff apart. Of two patterns, the stronger one's spacing is given. Two or three times that is given only if the weaker one is within 5% of that multiple, whatever `--tolerance` is, and is nearly as strong. A multiple or a fraction of the feed doesn't match it.
 - A trace is measured only if it has a complete sampling length, with at least 20 samples in it. Otherwise its bands are still drawn, but marks and scratches aren't looked for, even with `--scratch`.
 - A sampling length is the whole number of samples that's nearest to the cutoff. Heights are rounded to a nanometer, and there's no short-wave (λs) filter.
-- Ra, Rz and the marks' difference from the feed are rounded up, so a figure on the screen never contradicts the verdict beside it. A figure that's exactly at its limit passes.
+- A figure on the screen never contradicts the verdict beside it. Ra and Rz are rounded up. The marks' difference from the feed is rounded to the nearest tenth of a percent, except that NOT THE FEED always shows more than is allowed. A figure that's exactly at its limit passes.
 - Heights beyond a meter, positions beyond a kilometer, steps under a nanometer and feeds over a meter are refused as mistakes.
 - The screen has a caution if Ra rests on fewer than five lengths, if the cutoff is shorter than ISO 4288 uses for the feed or for the marks that were found, or if the samples are too far apart to show the feed. Only the two about the cutoff can withhold a verdict.
 - The cursors start on two neighboring marks, or at the trace's ends if it has no marks. A mark's stop is its crest, or its floor if the floors are far more evenly spaced, as with grooves. Jumps go round from the last mark or scratch to the first. A band that's too tall slides to keep the active cursor in view.

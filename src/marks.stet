@@ -248,13 +248,16 @@ pub fn matches_feed(spacing: Nanometers, feed: Nanometers, tolerance: Int) -> Bo
 
   claim result == (feed * (1000 - tolerance) <= 1000 * spacing <= feed * (1000 + tolerance))
 
-  mismatch(spacing, feed) <= tolerance
+  1000 * (spacing - feed).abs() <= feed * tolerance
 }
 
-// Returns how far the spacing is from the feed, in thousandths of the feed. It's rounded up, so the
-// figure on the screen is over the tolerance just when the spacing is.
-pub fn mismatch(spacing: Nanometers, feed: Nanometers) -> Int {
+// Returns how far the spacing is from the feed, to the nearest thousandth of the feed.
+pub fn shown_mismatch(spacing: Nanometers, feed: Nanometers, tolerance: Int) -> Int {
   require feed > 0
 
-  (1000 * (spacing - feed).abs()).ceil_div(feed)
+  // But the figure on the screen is over the tolerance just when the spacing is.
+  claim (result <= tolerance) == matches_feed(spacing, feed, tolerance)
+
+  rounded = (1000 * (spacing - feed).abs() + feed / 2) / feed
+  if matches_feed(spacing, feed, tolerance) { rounded } else { max(rounded, tolerance + 1) }
 }

@@ -218,7 +218,9 @@ pub fn marks_line(found: Inspection) -> Line? {
   if found.measurement is not :measured(_) { return none }
 
   pattern = found.pattern else return line("Marks", "no regular spacing")
-  off = Percent.units(marks.mismatch(pattern.spacing, found.job.feed.units))
+  off = Percent.units(
+    marks.shown_mismatch(pattern.spacing, found.job.feed.units, found.job.tolerance.units)
+  )
   allowed = found.job.tolerance.text().without_trailing_zeros()
   (word, style) = if pattern.is_from_feed {
     ("FROM THE FEED", Style { color: :cyan, bold: true })

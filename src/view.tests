@@ -36,7 +36,7 @@ test "the first screen has the findings" {
   expect shown.contains("feed 0.2 mm/turn · limit Ra 1.6 µm · cutoff 0.8 mm")
   expect shown.contains("TOO ROUGH  Ra 2.1")
   expect shown.contains("6 × 800 used of 5900; excluded 400 start, 400 end, 300 incomplete")
-  expect shown.contains("FROM THE FEED  every 0.2000 mm, 0.1% off the feed (5% allowed)")
+  expect shown.contains("FROM THE FEED  every 0.2000 mm, 0.0% off the feed (5% allowed)")
   expect shown.contains("2 found; the deepest is")
 }
 
