@@ -330,6 +330,25 @@ test "an empty column after the heights does no harm" {
   expect has_finish(screen_of(fine_job + flag), "TOO ROUGH", 1.911)
 }
 
+test "quoted numbers aren't taken for a heading" {
+  run_as_written()
+  rows = List.filled_by(5601, i => {
+    "\"{(F64(i) / 1000.0).to_fixed(4)}\",\"{wave(F64(i), 100.0, 3.0).to_fixed(3)}\"\n"
+  })
+
+  Fs.files["part.csv"] = copy rows.join("").bytes
+  expect is_refused(
+    fine_job + each("", " --um"),
+    "line 1: expected a height, or a position and a height",
+  )
+}
+
+test "a heading may be in quotes" {
+  run_as_written()
+  save_part(`"x (mm)","z (um)"`, x => wave(x, 0.1, 3.0))
+  expect has_finish(screen_of(fine_job), "TOO ROUGH", 1.911)
+}
+
 test "pressing c doesn't pass a rough shaft" {
   run_as_written()
   (presses, cutoff, verdict, ra) = each(
