@@ -99,6 +99,15 @@ test "a first sample that the instrument lost isn't skipped as a heading" {
   expect refusal("{lost},{lost}\n0,1\n1,2") == (:not_numbers, 1)
 }
 
+test "quoted numbers are refused alike on the first line and on a later one" {
+  (quote, gap) = (each("\"", "'"), each(",", ";", "\t", " "))
+  number = quote + each("0.000", "2", "-3.5", "+.5e-3", "NaN", "inf") + quote
+  (line, good, step) =
+    each<(Text, Str, Step?)>((number + gap + number, "5,1", none), (number, "1", 500.0))
+  expect refusal("{line}\n{good}", step) == (:not_numbers, 1)
+  expect refusal("{good}\n{line}", step) == (:not_numbers, 2)
+}
+
 test "a trace needs two samples" { expect refusal(each("", "x,z", "0,1")) == (:too_few, none) }
 
 test "positions have to rise evenly" {
