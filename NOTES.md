@@ -39,6 +39,7 @@
 - The shares are rounded down, and the points that are left go to the parts that lost most. Try compares Wave's and Rest's as they're shown. A part's Ra is rounded to the nearest nanometer.
 - The ideal Ra, Wave's turns and the estimates use the feed that I gave, and not the spacing that was found.
 - An estimate is judged before it's rounded. It's shown to the nearest 0.01 µm, or rounded down if it would otherwise read as over 90% of the limit.
+- A number in quotes is refused, even on the first line, where it isn't taken for a heading.
 - An empty cell after the height is ignored. A tab at the start of a sample line ends an empty cell, unless the line has commas or semicolons between its numbers, or the file is indented: every sample starts with a tab, and so does every other line that has one.
 - A heading names µm for the heights if µm is in their column, or follows a name for them such as `z`, `height` or `profile`. A comment does if µm follows such a name, if it says nothing else (`# units: um`), or if it labels both columns with their units, as in `# Weg (mm),Höhe (µm)`, without the word "in". The unit of a setting, such as the tip, the step or Ra, doesn't count, and nor does one beside a number in a comment, as in `# z1_um`.
 - The rules below refuse a file even with `--um`. With `--demo`, that flag does nothing.

@@ -37,6 +37,7 @@ data Sample { line: Int, position: F64, height: Height }
 
 const separators = ascii_set(",; \t")
 const punctuation = ascii_set(",;")
+const quotes = ascii_set("\"'")
 
 // Each line has a position in mm and a height in µm, or just the height if `step` is given.
 // `is_in_microns` says that the user has stated the heights' unit, so the file needn't.
@@ -122,7 +123,13 @@ fn has_empty_cell(line: Str, is_indented: Bool) -> Bool {
   cells.any(cell => cell.is_blank()) or tabbed.split('\t').any(cell => cell.is_blank())
 }
 
-fn is_heading(fields: [Str]) -> Bool { fields.all(field => not starts_like_number(field)) }
+fn is_heading(fields: [Str]) -> Bool {
+  not fields.any(field => starts_like_number(field) or is_number(field.trim_chars(quotes)))
+}
+
+fn is_number(field: Str) -> Bool {
+  (field.to_float() else field.bytes.to_inf_or_nan()) is not none
+}
 
 fn starts_like_number(field: Str) -> Bool {
   field.bytes.first() is some('0'..='9' | '+' | '-' | '.')
