@@ -31,7 +31,8 @@ const setting_names = "tip step spacing interval pitch feed cutoff limit toleran
 const position_names = "x pos dist travel traverse lateral horizontal weg"
 
 const whole_file_names =
-  "all both everything file unit units data value columns coordinates dimensions"
+  "all both everything file unit units einheit data value numbers columns xz "
+    + "coordinates dimensions measurements"
 
 const fillers = "s in is are all unit units"
 
@@ -93,7 +94,7 @@ fn phrases_in(line: Str) -> List<Phrase> {
   var phrases = List<Phrase>()
 
   // This "in" isn't inches, but it does part a unit from a number, as in "shaft 7 in mm".
-  text = simplified(line).replace(" in ", " is ").replace("&", " and ").replace("x/z", "x and z")
+  text = with_and(simplified(line)).replace(" in ", " is ")
   for clause in text.split_in(between_columns) {
     var lead = List<Text>()
     parts = clause.split_in(digits)
@@ -113,7 +114,8 @@ fn phrases_in(line: Str) -> List<Phrase> {
           _ = phrases.pop()
         }
 
-        is_setting = (i > 0 and j == 0) or (i < parts.size - 1 and j == words.size - 1)
+        is_setting = (i > 0 and j == 0)
+          or (i < parts.size - 1 and j == words.size - 1 and not is_whole_statement(lead, part))
         if not is_setting { phrases.push(Phrase { words: lead, unit }) }
         lead = []
       }
@@ -123,6 +125,20 @@ fn phrases_in(line: Str) -> List<Phrase> {
   }
 
   phrases
+}
+
+// In "height in mm (5601 points)", unlike "height in mm: 12", the unit isn't the next number's.
+fn is_whole_statement(lead: [Text], text: Str) -> Bool {
+  names_heights(lead) and lead is [.., "is"] and text.trim().bytes.last() is not some(':' | '=')
+}
+
+// Spells out the signs that join two names, as in "x & z" and "position/height".
+fn with_and(plain: Str) -> Text {
+  plain
+    .replace("&", " and ")
+    .replace("+", " and ")
+    .replace("/z", " and z")
+    .replace("/ height", " and height")
 }
 
 fn units_in(line: Str) -> List<Unit> { phrases_in(line).filter_map(phrase => phrase.unit) }
@@ -138,7 +154,11 @@ fn has_doubtful_millimeters(comment: Str) -> Bool {
   (phrases, has_labels) = (phrases_in(comment), labels_both_columns(comment))
 
   // Two units in a row are the columns' in order, as in "x,z (mm,um)".
-  if has_labels and phrases.has(Phrase { words: [], unit: :micron }) { return false }
+  if has_labels
+      and phrases.has(Phrase { words: [], unit: :micron })
+      and not names_heights(phrases[0].words) {
+    return false
+  }
 
   for i, phrase in phrases {
     if phrase.unit != :millimeter { continue }
@@ -169,7 +189,7 @@ fn gives_microns_to_positions(line: Str) -> Bool {
 
     // In "x,z (um)" the unit is the second column's, but in "x,z (all um)" it's shared. So it is in
     // the comment "# x, z in um", which is a sentence.
-    reaches_back = has_any(words, "and und all unit units")
+    reaches_back = has_any(words, "and und all each unit units")
       or (line.starts_with("#") and has_any(words, "is are"))
     is_theirs = if names_positions(words) {
       reaches_back or not (names_heights(words) or has_microns_in_second_column(line))

@@ -123,6 +123,7 @@ test "remarks and settings aren't taken for the columns' units" {
     "# In for rework (2026/10/10), measured in the shop",
     "# feed 0.2 mm/turn, cutoff 0.8mm, 1 inch shaft",
     "# feed_mm=0.2; tip (um): 2",
+    "# depth of cut in mm: 0.5",
     "# 外径",
   )
   expect loads(remark + each("", "\nx,z", "\n# x_mm,z_um"), is_in_microns: true)
@@ -166,13 +167,21 @@ test "only a heading overrules an mm that might be the heights'" {
 }
 
 test "an mm isn't the positions' or a number's just because they're mentioned" {
-  top = each("# x in mm, z too", "# x in mm and so are the heights", "# heights of shaft 7 in mm")
+  top = each(
+    "# x in mm, z too",
+    "# x in mm and so are the heights",
+    "# heights of shaft 7 in mm",
+    "# height in mm (5601 points)",
+  )
   expect not loads("{top}\n# roughness in um", is_in_microns: true)
 }
 
 test "a comment that labels both columns may call the first anything but a height or a setting" {
   expect loads(each("# Länge (mm);Tiefe (µm)", "# Scan length [mm] z [um]", "# units: mm, um"))
-  expect not loads(each("# Höhe (mm);Rauheit (µm)", "# units: mm, roughness: um"))
+  expect not loads(
+    each("# Höhe (mm);Rauheit (µm)", "# units: mm, roughness: um", "# z mm, um"),
+    is_in_microns: true,
+  )
 }
 
 const with_positions: List<Text> = [
@@ -182,6 +191,11 @@ const with_positions: List<Text> = [
   "x and z",
   "Z and X",
   "x & z",
+  "x+z",
+  "XZ",
+  "position/height",
+  "x,z each",
+  "measurements",
   "x/z",
   "x, y and z",
   "position and height",
