@@ -3,8 +3,8 @@
 ## Rules that must always hold
 1. Every Ra, a stretch's included, comes from whole sampling lengths only, and never from the unreliable ends.
 2. Every sample is accounted for: the counts shown as used and as excluded add up to my trace.
-3. A part that's over the drawing's limit is never called good, and a trace that can't be measured gets no verdict.
-4. Marks are blamed on my tool's advance only when their spacing matches it within tolerance.
+3. A part whose Ra is over the drawing's limit is never called good, and a trace that can't be measured gets no verdict. That's the Ra of the samples, at the current cutoff. A wave longer than the cutoff is waviness, and needn't withhold a verdict.
+4. Marks are blamed on my tool's advance only when the spacing that was found matches it within tolerance. README.md's limits say when that spacing can mislead.
 5. Magnifying or panning never changes a measurement.
 6. I can always see both magnifications.
 7. Shape, waviness and roughness add up to the trace that I loaded.
@@ -24,13 +24,13 @@
 - A trace loads however far apart its samples are. But positions that are rounded too coarsely, such as a 0.125 µm step that's written to 0.1 µm, are refused as uneven. Such a trace's heights load with `--step`.
 - With `--scratch`, a valley is an unbroken run of samples below the mean line, and one that runs into an unreliable end is judged by its part between the ends. A scratch, or the deepest valley, is placed at its lowest sample, the leftmost on a tie.
 - Without `--scratch`, a scratch is a valley more than twice as deep as the surface's usual valleys, and more than 0.1 µm deep. So a nick in the crest of a feed mark isn't one, and nor is the dip beside a burr or a shoulder. The unreliable ends aren't searched.
-- Marks have a spacing only if they repeat at least five times in the complete lengths, are at least four samples apart and are no more than a cutoff apart. Of two patterns, the stronger one's spacing is given. Two or three times that is given only if the weaker one is within 5% of that multiple, whatever `--tolerance` is, and is nearly as strong. A multiple or a fraction of the feed doesn't match it.
+- Marks have a spacing only if they repeat at least five times in the complete lengths, are at least four samples apart, to the nearest sample, and are no more than a cutoff apart. Of two patterns, the stronger one's spacing is given. Two or three times that is given only if the weaker one is within 5% of that multiple, whatever `--tolerance` is, and is nearly as strong. A multiple or a fraction of the feed doesn't match it.
 - A trace is measured only if it has a complete sampling length, with at least 20 samples in it. Otherwise its bands are still drawn, but marks and scratches aren't looked for, even with `--scratch`.
 - A sampling length is the whole number of samples that's nearest to the cutoff. Heights are rounded to a nanometer, and there's no short-wave (λs) filter.
 - A figure on the screen never contradicts the verdict beside it. Ra and Rz are rounded up. The marks' difference from the feed is rounded to the nearest tenth of a percent, except that NOT THE FEED always shows more than is allowed. A figure that's exactly at its limit passes.
 - Heights beyond a meter, positions beyond a kilometer, steps under a nanometer and feeds over a meter are refused as mistakes.
-- The screen has a caution if Ra rests on fewer than five lengths, if the cutoff is shorter than ISO 4288 uses for the feed or for the marks that were found, or if the samples are too far apart to show the feed. Only the two about the cutoff can withhold a verdict.
-- The cursors start on two neighboring marks, or at the trace's ends if it has no marks. A mark's stop is its crest, or its floor if the floors are far more evenly spaced, as with grooves. Jumps go round from the last mark or scratch to the first. A band that's too tall slides to keep the active cursor in view.
+- The screen has a caution if Ra rests on fewer than five lengths, if the cutoff is shorter than ISO 4288 uses for the feed or for the marks that were found, or if the samples are too far apart to show the feed. Of these, only the two about the cutoff can withhold a verdict.
+- The cursors start on the first two stops, or at the trace's ends if it has no marks. A mark's stop is its crest, or its floor if the floors are far more evenly spaced, as with grooves. The stops carry on across a part that has no marks. Jumps go round from the last mark or scratch to the first. A band that's too tall slides to keep the active cursor in view.
 - A short terminal shows only the selected band, and then loses the lines below it, from the bottom. The cautions are above the verdict, so it's lost before they are.
 - NO VERDICT ends with the first of these that applies: `a longer cutoff is needed` (at 8 mm, `give --cutoff 8 to judge it`), `too rough at the first cutoff`, and `too rough at a shorter cutoff`.
 - `w` stays on or off as the cutoff changes, and can be switched while the trace is NOT MEASURED. The chart gives up rows for its lines, so a fitted band may be magnified less. It never gives up a band: the heading and then the last lines are lost first.
