@@ -1,5 +1,8 @@
 # Notes
 
+## Open questions
+- **Does the heading `x, z in um` give µm to both columns?** It's taken not to, since a heading's comma divides its columns, as in `x,z (um)`. So it loads, with its positions read as mm. The same words in a comment are refused.
+
 ## Rules that must always hold
 1. Every Ra, a stretch's included, comes from whole sampling lengths only, and never from the unreliable ends.
 2. Every sample is accounted for: the counts shown as used and as excluded add up to my trace.
