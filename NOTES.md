@@ -1,8 +1,5 @@
 # Notes
 
-## Open questions
-- **Does the heading `x, z in um` give µm to both columns?** It's taken not to, since a heading's comma divides its columns, as in `x,z (um)`. So it loads, with its positions read as mm. The same words in a comment are refused.
-
 ## Rules that must always hold
 1. Every Ra, a stretch's included, comes from whole sampling lengths only, and never from the unreliable ends.
 2. Every sample is accounted for: the counts shown as used and as excluded add up to my trace.
@@ -50,4 +47,4 @@
 - An unknown word in a heading is taken as a name. But one in brackets, after a slash or in another alphabet might be a unit, so it's refused unless every column's unit is named too.
 - The known units in the comments above a trace have to be mm and then µm, or one µm, or none. A unit beside a number, as in `feed 0.2 mm` or `z1_mm`, doesn't count. A heading that names µm overrules the comments. A last comment that names just the right units overrules the others for this rule, but not for the two below.
 - Unless a heading overrules the comments, each mm in them has to be beside a number, or plainly the positions' alone. It's theirs if only a known name for them leads up to it, as in `# x in mm`, or if it's the first of two columns' labels, as in `# Weg (mm),Höhe (µm)`, and that label doesn't name a height, a setting or the whole file.
-- A file with positions is refused if its heading, or a comment that no heading overrules, gives µm to the positions (`# x in um`), to both columns (`x and z in um`, `# x, z in um`) or to the whole file (`# units: um`, `# values in um`). In the headings `x,z (um)` and `x,z in um`, it's the heights' alone.
+- A file with positions is refused if its heading, or a comment that no heading overrules, gives µm to the positions (`# x in um`), to both columns (`x and z in um`, `# x, z in um`) or to the whole file (`# units: um`, `# values in um`). A heading's comma divides its columns, so in `x,z (um)` and `x, z in um` it's the heights' alone.
