@@ -17,40 +17,72 @@ with Env = FakeEnv.new(),
   Terminal = FakeTerminal.new()
 
 const demo_job = "--demo --feed 0.2 --limit 1.6"
+const part_job = "part.csv --feed 0.2 --limit 1.6"
+const fine_job = "part.csv --feed 0.1 --limit 1.6"
 
-fn words(command: Str) -> List<Text> { command.words().map(word => "{word}") }
+// Returns the command's exit code. The output and the log are then this run's alone.
+fn run(command: Str) -> u8 {
+  Env.arguments = command.words().map(word => "{word}")
+  Stdout.out = []
+  Log.lines = []
+  main()
+}
 
 // Runs the command, types the keys and quits. Returns the screen before the terminal was put back.
 fn screen_of(command: Str, keys: Str = "") -> Text {
-  Env.arguments = words(command)
-  Stdout.out = []
   Stdin.after(1s, keys)
   Stdin.after(2s, "q")
-  expect main() == 0
+  expect run(command) == 0
 
-  var terminal_screen = tui.HeadlessTerminal.new(80, 24, tui.PauseOptions {})
+  var terminal_screen =
+    tui.HeadlessTerminal.new(Terminal.columns, Terminal.rows, tui.PauseOptions {})
   _ = terminal_screen.push(Stdout.out.cut_bytes("\x1b[?1049l").0, Clock.monotonic())
   terminal_screen.text()
 }
 
+// Whether the command ends as it does for a bad file, with these words in its message.
+fn is_refused(command: Str, message: Str) -> Bool {
+  Stdin.after(1s, "q")  // in case it opens
+  run(command) == 1 and Stdout.out.is_empty() and Log.lines.any(line => line.contains(message))
+}
+
+fn save_file(text: [u8]) { Fs.files["part.csv"] = copy text }
+
+// Saves the lines in `top`, and then `count` samples that are `step` nanometers apart. `height`
+// takes a position in mm, and `row` writes a sample's line from its position and its height.
+fn save_part(
+  height: fn(F64) -> F64,
+  top: [u8] = "x (mm),z (um)",
+  count: Size = 5601,
+  step: Int = 1000,
+  row: fn(F64, F64) -> Text = both_columns,
+) {
+  rows = List.filled_by(count, i => {
+    x = F64(i * step) / 1.0e6
+    row(x, height(x)) + "\n"
+  })
+
+  save_file(concat([top, if top.is_empty() { "" } else { "\n" }, rows.join("")]))
+}
+
+fn both_columns(x: F64, z: F64) -> Text { "{x.to_fixed(6)},{z.to_fixed(7)}" }
+
+fn height_alone(_x: F64, z: F64) -> Text { z.to_fixed(7) }
+
 test "a file is measured, q quits, and the terminal is put back" {
   run_as_written()  // If the q were lost, the program would rightly keep running.
-  Fs.files["part.txt"] = copy "1\n-1\n".repeat(240).bytes
-  Env.arguments = words("part.txt --feed 0.1 --limit 0.9 --step 10 --um")
-  Stdin.after(1s, "q")
-  expect main() == 0 and Terminal.mode is :normal
+  save_file("1\n-1\n".repeat(240))
+  shown = screen_of("part.csv --feed 0.1 --limit 0.9 --step 10 --um")
+  expect Terminal.mode is :normal
 
   // The filter's window is cut off at half a cutoff, so it takes 0.1% of even the finest wave.
-  expect Stdout.out.contains("TOO ROUGH") and Stdout.out.contains("Ra 0.999")
-  expect Stdout.out.contains("5 × 80 used of 480")
+  expect shown.contains("TOO ROUGH  Ra 0.999") and shown.contains("5 × 80 used of 480")
 }
 
 test "the cutoff follows a wide feed, unless it's given" {
   run_as_written()
   (extra, cutoff) = each(("", "2.5"), ("--cutoff 0.250", "0.25"))
-  Env.arguments = words("--demo --feed 0.5 --limit 1.6 {extra}")
-  Stdin.after(1s, "q")
-  expect main() == 0 and Stdout.out.contains("cutoff {cutoff} mm")
+  expect screen_of("--demo --feed 0.5 --limit 1.6 {extra}").contains("cutoff {cutoff} mm")
 }
 
 test "the marks are judged by the feed and the tolerance that were given" {
@@ -70,8 +102,8 @@ test "the marks are judged by the feed and the tolerance that were given" {
 test "the finish is judged by the limit that was given, to the nanometer" {
   run_as_written()
   (limit, word) = each(("0.998", "TOO ROUGH"), ("0.999", "WITHIN LIMIT"))
-  Fs.files["part.txt"] = copy "1\n-1\n".repeat(240).bytes
-  expect screen_of("part.txt --feed 0.1 --limit {limit} --step 10 --um").contains(word)
+  save_file("1\n-1\n".repeat(240))
+  expect screen_of("part.csv --feed 0.1 --limit {limit} --step 10 --um").contains(word)
 }
 
 // Returns the number that first follows these words on the screen.
@@ -80,6 +112,10 @@ fn figure(shown: Str, words: Str) -> F64? { (try shown.cut_text(words).1).cut(' 
 // Whether a figure is from `low` to `high` nanometers above the exact one.
 fn agrees(shown: Str, words: Str, microns: F64, low: F64, high: F64) -> Bool {
   figure(shown, words) is some(read) and low <= 1000.0 * (read - microns) <= high
+}
+
+fn with_exponents(x: F64, z: F64) -> Text {
+  "{units.nearest(1.0e6 * x)}e-6,{units.nearest(1000.0 * z)}e-3"
 }
 
 test "the screen agrees with a plain measurement of the file" (seed: u16) {
@@ -97,14 +133,13 @@ test "the screen agrees with a plain measurement of the file" (seed: u16) {
     surface(count, x => wave(x, period, 3000.0) + 40.0 * x - 9000.0),
   )
 
-  rows = List.filled_by(count, i => "{i * step}e-6,{heights[i]}e-3\n")
-  Fs.files["part.csv"] = copy rows.join("").bytes
+  microns = heights.map(z => F64(z) / 1000.0)
+  save_part(x => microns[units.nearest(1.0e6 * x) / step], "", count, step, row: with_exponents)
   shown = screen_of(
     "part.csv --um --feed 0.03 --limit 1.2 --cutoff {cutoffs[chosen]}e-3",
     "c".repeat(presses) + "+]",
   )
 
-  microns = heights.map(z => F64(z) / 1000.0)
   expected = plain.inspect(microns, F64(step) / 1000.0, F64(cutoff))
   used = if expected.per_length >= 20 { "used" } else { "not used" }
   expect shown.contains(
@@ -148,77 +183,53 @@ test "the screen agrees with a plain measurement of the file" (seed: u16) {
 
 test "a bad command line is refused" {
   run_as_written()
-  Env.arguments = words(
-    each(
-      "--demo --feed 0.2",
-      "--demo --feed 0 --limit 1",
-      "--demo --feed 0.2 --limit -1",
-      "--feed 0.2 --limit 1",
-      "part.txt {demo_job}",
-      "--demo --feed 0.2 --limit 1.5995",
-      "{demo_job} --cutoff 1",
-      "{demo_job} --tolerance -1",
-      "{demo_job} --tolerance 4.96",
-      "{demo_job} --tolerance 100",
-      "{demo_job} --step 1",
-      "{demo_job} --scratch 0",
-      "{demo_job} --scratch -1",
-      "{demo_job} --scratch 4.0005",
-      "{demo_job} --nose 0",
-      "{demo_job} --nose 101",
-      "{demo_job} --nose 100.001",
-      "{demo_job} --nose 0.8005",
-      "part.txt --feed 0.2 --limit 1 --step 0",
-    )
+  command = each(
+    "--demo --feed 0.2",
+    "--demo --feed 0 --limit 1",
+    "--demo --feed 0.2 --limit -1",
+    "--feed 0.2 --limit 1",
+    "part.csv {demo_job}",
+    "--demo --feed 0.2 --limit 1.5995",
+    "{demo_job} --cutoff 1",
+    "{demo_job} --tolerance -1",
+    "{demo_job} --tolerance 4.96",
+    "{demo_job} --tolerance 100",
+    "{demo_job} --step 1",
+    "{demo_job} --scratch 0",
+    "{demo_job} --scratch -1",
+    "{demo_job} --scratch 4.0005",
+    "{demo_job} --nose 0",
+    "{demo_job} --nose 101",
+    "{demo_job} --nose 100.001",
+    "{demo_job} --nose 0.8005",
+    "part.csv --feed 0.2 --limit 1 --step 0",
   )
-  expect main() == 2
+  expect run(command) == 2
 }
 
 test "a bad file is refused with its line" {
   run_as_written()
-  Env.arguments = words("part.txt --feed 0.1 --limit 0.9")
-  expect main() == 1 and Log.lines.any(line => line.contains("no such file"))
-  Fs.files["part.txt"] = copy "0,1\n1,x\n".bytes
-  expect main() == 1 and Log.lines.any(line => line.contains("line 2: expected a height"))
+  expect is_refused(fine_job, "no such file")
+  save_file("0,1\n1,x\n")
+  expect is_refused(fine_job, "line 2: expected a height")
 }
 
 test "a rough shaft that's written in mm gets no verdict" {
   run_as_written()
   heading = each("x (millimeters),z (millimeters)", "Xmm,Zmm", "# x_mm,z_mm")
-  rows = List.filled_by(480, i => "{i}e-2,{["0.001611", "-0.001611"][i % 2]}\n").join("")
-  Fs.files["part.csv"] = concat([heading, "\n", rows])
-  Env.arguments = words("part.csv --feed 0.2 --limit 1.2")
-  Stdin.after(1s, "q")
-  expect main() == 1 and Stdout.out.is_empty()
-  expect Log.lines.any(line => line.contains("line 1: the heading has to give"))
-}
-
-// Saves part.csv, with a sample every µm. `height` takes a position in mm.
-fn save_part(top: Str, height: fn(F64) -> F64, count: Size = 5601) {
-  rows = List.filled_by(count, i => "{i}e-3,{height(F64(i) / 1000.0).to_fixed(7)}\n")
-  Fs.files["part.csv"] = concat([top, "\n", rows.join("")])
-}
-
-const in_microns = "x (mm),z (um)"
-const part_job = "part.csv --feed 0.2 --limit 1.6"
-const fine_job = "part.csv --feed 0.1 --limit 1.6"
-
-// Whether the command ends as it does for a bad file, with these words in its message.
-fn is_refused(command: Str, message: Str) -> Bool {
-  Env.arguments = words(command)
-  Stdin.after(1s, "q")  // in case it opens
-  main() == 1 and Stdout.out.is_empty() and Log.lines.any(line => line.contains(message))
+  save_part(x => 0.001611 * (math.pi * x / 0.01).cos(), heading, count: 480, step: 10_000)
+  expect is_refused("part.csv --feed 0.2 --limit 1.2", "line 1: the heading has to give")
 }
 
 test "a rough shaft in mm gets no verdict if its file doesn't give the heights' unit" {
   run_as_written()
-  save_part(each("", "x,z", "# z1_mm", "# tip 2 um"), x => wave(x, 0.2, 0.003))
+  save_part(x => wave(x, 0.2, 0.003), top: each("", "x,z", "# z1_mm", "# tip 2 um"))
   expect is_refused(part_job, "--um")
 }
 
 test "--um doesn't overrule a file that names other units" {
   run_as_written()
-  save_part("x (mm),z (mm)", x => wave(x, 0.2, 0.003))
+  save_part(x => wave(x, 0.2, 0.003), top: "x (mm),z (mm)")
   expect is_refused(part_job + each("", " --um"), "line 1: the heading has to give")
 }
 
@@ -230,19 +241,18 @@ fn has_finish(shown: Str, verdict: Str, ra: F64) -> Bool {
 test "heights in µm are measured once the file or --um says so" {
   run_as_written()
   (top, flag) = each(("", "--um"), ("# x_mm,z_um", ""))
-  save_part("", x => wave(x, 0.2, 3.0))
+  save_part(x => wave(x, 0.2, 3.0), top: "")
   expect is_refused(part_job, "--um")
-  save_part(top, x => wave(x, 0.2, 3.0))
+  save_part(x => wave(x, 0.2, 3.0), top)
   expect has_finish(screen_of("{part_job} {flag}"), "TOO ROUGH", 1.914)
 }
 
 test "heights alone are measured once the file or --um says that they're in µm" {
   run_as_written()
-  (top, flag) = each(("", "--um"), ("z (um)\n", ""))
-  rows = List.filled_by(5601, i => "{wave(F64(i), 200.0, 3.0).to_fixed(4)}\n").join("")
-  Fs.files["part.csv"] = copy rows.bytes
+  (top, flag) = each(("", "--um"), ("z (um)", ""))
+  save_part(x => wave(x, 0.2, 3.0), "", row: height_alone)
   expect is_refused("{part_job} --step 1", "--um")
-  Fs.files["part.csv"] = concat([top, rows])
+  save_part(x => wave(x, 0.2, 3.0), top, row: height_alone)
   expect has_finish(screen_of("{part_job} --step 1 {flag}"), "TOO ROUGH", 1.914)
 }
 
@@ -257,7 +267,7 @@ test "heights that a comment gives in mm are refused, though another mentions µ
     "# Höhe in mm\n# roughness in um",
     "# heights in mm, roughness in um",
   )
-  save_part(top, x => wave(x, 0.1, 0.005))
+  save_part(x => wave(x, 0.1, 0.005), top)
   expect is_refused(fine_job + each("", " --um"), "heights in µm, even with --um")
 }
 
@@ -270,19 +280,8 @@ test "mm may be the positions' or a number's, or be overruled by a heading" {
     "# Weg (mm),Höhe (µm)",
     "# diameter in mm\nx (mm),z (um)",
   )
-  save_part(top, x => wave(x, 0.1, 5.0))
+  save_part(x => wave(x, 0.1, 5.0), top)
   expect has_finish(screen_of(fine_job), "TOO ROUGH", 3.185)
-}
-
-// Saves a rough part with a sample every 0.25 µm. `start` writes what comes before each height,
-// from its position in µm.
-fn save_fine_part(top: Str, start: fn(F64) -> Text) {
-  rows = List.filled_by(22_401, i => {
-    x = F64(i) / 4.0
-    "{start(x)}{wave(x, 100.0, 5.0).to_fixed(4)}\n"
-  })
-
-  Fs.files["part.csv"] = concat([top, "\n", rows.join("")])
 }
 
 test "positions in µm aren't read as mm" {
@@ -294,49 +293,53 @@ test "positions in µm aren't read as mm" {
     "# position and height in microns",
     "# units: um",
   )
-  save_fine_part(top, x => "{x},")
+  save_part(x => wave(x, 0.1, 5.0), top, 22_401, step: 250, row: (x, z) => {
+    both_columns(1000.0 * x, z)
+  })
+
   expect is_refused(fine_job + each("", " --um"), "has to give positions in mm")
 }
 
 test "µm may be the heights' alone, or the whole file's if it has only heights" {
   run_as_written()
   (top, flag) = each(("x,z (um)", ""), ("# z in um", ""), ("# units: um", " --step 0.25"))
-  save_fine_part(top, x => if flag == "" { "{x}e-3," } else { "" })
+  save_part(x => wave(x, 0.1, 5.0), top, 22_401, step: 250, row: (x, z) => {
+    if flag == "" { both_columns(x, z) } else { height_alone(x, z) }
+  })
+
   expect has_finish(screen_of(fine_job + flag), "TOO ROUGH", 3.186)
 }
 
-// Saves a part with a column for errors. From sample `lost` on, it has an error and no height.
-fn save_part_with_errors(gap: Str, has_positions: Bool, lost: Size) {
-  rows = ["x (mm),z (um),error"] + List.filled_by(5601, i => {
-    if i < lost { "{i}e-3,{wave(F64(i), 100.0, 3.0).to_fixed(3)}," } else { "{i}e-3,,1" }
-  })
-
-  kept =
-    rows.map(row => row.split(',').list().last_items(if has_positions { 3 } else { 2 }).join(gap))
-  Fs.files["part.csv"] = copy kept.join("\n").bytes
+// Saves a part with a column for errors. From `lost` mm on, it has an error and no height.
+fn save_part_with_errors(gap: Str, has_positions: Bool, lost: F64) {
+  first = if has_positions { 0 } else { 1 }
+  save_part(
+    x => wave(x, 0.1, 3.0),
+    ["x (mm)", "z (um)", "error"][first..].join(gap),
+    row: (x, z) => {
+      cells: List<Text> = if x < lost { ["{x}", z.to_fixed(3), ""] } else { ["{x}", "", "1"] }
+      cells[first..].join(gap)
+    },
+  )
 }
 
 test "a missing height isn't taken from the next column" {
   run_as_written()
   (gap, flag) = (each(",", ";", "\t", ", "), each("", " --step 1"))
-  save_part_with_errors(gap, flag == "", lost: 4000)
+  save_part_with_errors(gap, flag == "", lost: 4.0)
   expect is_refused(fine_job + flag, "line 4002: there's an empty cell")
 }
 
 test "an empty column after the heights does no harm" {
   run_as_written()
   (gap, flag) = (each(",", ";", "\t", ", "), each("", " --step 1"))
-  save_part_with_errors(gap, flag == "", lost: 5601)
+  save_part_with_errors(gap, flag == "", lost: F64.infinity())
   expect has_finish(screen_of(fine_job + flag), "TOO ROUGH", 1.911)
 }
 
 test "quoted numbers aren't taken for a heading" {
   run_as_written()
-  rows = List.filled_by(5601, i => {
-    "\"{(F64(i) / 1000.0).to_fixed(4)}\",\"{wave(F64(i), 100.0, 3.0).to_fixed(3)}\"\n"
-  })
-
-  Fs.files["part.csv"] = copy rows.join("").bytes
+  save_part(x => wave(x, 0.1, 3.0), "", row: (x, z) => "\"{x.to_fixed(4)}\",\"{z.to_fixed(3)}\"")
   expect is_refused(
     fine_job + each("", " --um"),
     "line 1: expected a height, or a position and a height",
@@ -345,7 +348,7 @@ test "quoted numbers aren't taken for a heading" {
 
 test "a heading may be in quotes" {
   run_as_written()
-  save_part(`"x (mm)","z (um)"`, x => wave(x, 0.1, 3.0))
+  save_part(x => wave(x, 0.1, 3.0), top: `"x (mm)","z (um)"`)
   expect has_finish(screen_of(fine_job), "TOO ROUGH", 1.911)
 }
 
@@ -357,14 +360,14 @@ test "pressing c doesn't pass a rough shaft" {
     (4, "0.25", "NO VERDICT", 1.259),
     (5, "0.8", "TOO ROUGH", 1.914),
   )
-  save_part(in_microns, x => wave(x, 0.2, 3.0))
+  save_part(x => wave(x, 0.2, 3.0))
   shown = screen_of(part_job, "c".repeat(presses))
   expect shown.contains("cutoff {cutoff} mm") and has_finish(shown, verdict, ra)
 }
 
 test "a cutoff that's too long for the trace still leaves it NOT MEASURED" {
   run_as_written()
-  save_part(in_microns, x => wave(x, 0.2, 3.0))
+  save_part(x => wave(x, 0.2, 3.0))
   shown = screen_of(part_job, "cc")
   expect shown.contains("cutoff 8 mm") and shown.contains("Finish   NOT MEASURED")
 }
@@ -372,7 +375,7 @@ test "a cutoff that's too long for the trace still leaves it NOT MEASURED" {
 test "a shorter cutoff gives no verdict even where it has no caution" {
   run_as_written()
   (keys, verdict, ra) = each(("", "TOO ROUGH", 0.336), ("cccc", "NO VERDICT", 0.314))
-  save_part(in_microns, x => wave(x, 0.1, 0.5) + wave(x, 0.7, 0.4))
+  save_part(x => wave(x, 0.1, 0.5) + wave(x, 0.7, 0.4))
   shown = screen_of("part.csv --feed 0.1 --limit 0.325", keys)
   expect has_finish(shown, verdict, ra) and not shown.contains("Caution")
 }
@@ -384,7 +387,7 @@ test "chatter that's too wide for the first cutoff isn't passed, unless that's t
     ("", "c", "TOO ROUGH", 1.911),
     ("--cutoff 0.8", "", "WITHIN LIMIT", 1.126),
   )
-  save_part(in_microns, x => wave(x, 0.7, 3.0), count: 15_001)
+  save_part(x => wave(x, 0.7, 3.0), count: 15_001)
   shown = screen_of("{part_job} {flag}", keys)
   expect has_finish(shown, verdict, ra) and shown.contains("NOT THE FEED")
   expect shown.contains("too short for these marks") == (keys == "")
@@ -393,7 +396,7 @@ test "chatter that's too wide for the first cutoff isn't passed, unless that's t
 test "the drawing's own cutoff can pass a part, but a shorter one can't" {
   run_as_written()
   (keys, verdict, ra) = each(("", "WITHIN LIMIT", 1.259), ("cccc", "NO VERDICT", 0.191))
-  save_part(in_microns, x => wave(x, 0.2, 3.0))
+  save_part(x => wave(x, 0.2, 3.0))
   shown = screen_of("{part_job} --cutoff 0.25", keys)
   expect has_finish(shown, verdict, ra) and shown.contains("too short for this feed")
 }
@@ -408,9 +411,9 @@ test "a smooth part passes at just those cutoffs that are long enough" {
   (first, presses) = (given else usual, each(0..5))
   current = (first + presses) % 5
   flag = if given is none { "" } else { "--cutoff {cutoffs[first]}e-3" }
-  Fs.files["part.txt"] = concat(["z (um)\n", "0\n".repeat(100)])
+  save_part(_ => 0.0, "z (um)", count: 100, row: height_alone)
   shown = screen_of(
-    "part.txt --feed {feed} --limit 1 --step {cutoffs[current] / 40} {flag}",
+    "part.csv --feed {feed} --limit 1 --step {cutoffs[current] / 40} {flag}",
     "c".repeat(presses),
   )
 
@@ -427,8 +430,7 @@ fn line_of(shown: Str, title: Str) -> Text {
 
 test "a feed that's too wide for every cutoff is told how to get a verdict" {
   run_as_written()
-  rows = List.filled_by(5601, i => "{i}e-2,{wave(F64(i), 10.0, 1.0).to_fixed(7)}\n")
-  Fs.files["part.csv"] = concat([in_microns, "\n", rows.join("")])
+  save_part(x => wave(x, 0.1, 1.0), step: 10_000)
   shown = screen_of("part.csv --feed 5 --limit 1.6")
   expect has_finish(shown, "NO VERDICT", 0.616)
   expect line_of(shown, "Finish").ends_with("µm   give --cutoff 8 to judge it")
@@ -437,7 +439,7 @@ test "a feed that's too wide for every cutoff is told how to get a verdict" {
 
 // The rough patch is in an excluded end at the 2.5 mm cutoff.
 fn save_part_with_rough_start() {
-  save_part(in_microns, x => wave(x, 0.1, if x < 1.2 { 12.0 } else { 1.0 }))
+  save_part(x => wave(x, 0.1, if x < 1.2 { 12.0 } else { 1.0 }))
 }
 
 test "a longer cutoff doesn't pass a part by leaving out its rough patch" {
@@ -469,7 +471,7 @@ test "a part that fails at the cutoff that was asked for doesn't pass at the nex
     ("1.6", 1, "WITHIN LIMIT", 1.341, "µm"),
     ("1.6", 2, "WITHIN LIMIT", 0.2, "µm"),
   )
-  save_part(in_microns, x => wave(x, 0.5, if 1.5 <= x < 3.8 { 14.0 } else { 0.3 }), count: 20_001)
+  save_part(x => wave(x, 0.5, if 1.5 <= x < 3.8 { 14.0 } else { 0.3 }), count: 20_001)
   shown = screen_of("part.csv --feed 0.2 --limit {limit}", "c".repeat(presses) + "w")
   expect has_finish(shown, verdict, ra) and line_of(shown, "Finish").ends_with(ending)
   if verdict == "NO VERDICT" { expect line_of(shown, "Try") == no_advice }
@@ -497,14 +499,14 @@ test "how far the marks are off the feed is given to the nearest tenth" {
     ("0.196", "FROM THE FEED  every 0.2000 mm, 2.0%"),
     ("0.1904", "NOT THE FEED  every 0.2000 mm, 5.1%"),  // 5.04%, which mustn't read as allowed
   )
-  save_part(in_microns, x => arcs(x, 0.2))
+  save_part(x => arcs(x, 0.2))
   shown = screen_of("part.csv --feed {feed} --limit 1.6")
   expect line_of(shown, "Marks") == "{words} off the feed (5% allowed)"
 }
 
 test "plain feed marks are all Feed" {
   run_as_written()
-  save_part(in_microns, x => arcs(x, 0.2))
+  save_part(x => arcs(x, 0.2))
   command = "part.csv --feed 0.2 --limit 1.25"
   shown = screen_of(command, "w")
   expect has_finish(shown, "TOO ROUGH", 1.608) and shown.count("H ×") == 3
@@ -525,7 +527,7 @@ test "--nose compares the feed marks with the ideal" {
     ("0.001", "0.00 × ideal"),
     ("100", "125.16 × ideal; check the tool"),
   )
-  save_part(in_microns, x => arcs(x, 0.2))
+  save_part(x => arcs(x, 0.2))
   shown = screen_of("part.csv --feed 0.2 --limit 1.25 --nose {nose}", "w")
   expect line_of(shown, "Feed") == "100%  Ra 1.607 µm  every 0.2000 mm, {words}"
 }
@@ -541,7 +543,7 @@ test "Try gives the highest feed and the smallest nose that should be enough" {
     ("0.016 --nose 0.001", "nose 0.4 mm (Ra about 0.00 µm)"),
     ("3.2 --nose 0.8", "no change needed"),
   )
-  save_part(in_microns, x => arcs(x, 0.2))
+  save_part(x => arcs(x, 0.2))
   expect line_of(screen_of("part.csv --feed 0.2 --limit {flags}", "w"), "Try") == words
 }
 
@@ -558,7 +560,7 @@ test "--nose changes no other finding" {
 
 test "chatter is told apart from the feed marks" {
   run_as_written()
-  save_part(in_microns, x => arcs(x, 0.2) + wave(x, 0.53, 2.0))
+  save_part(x => arcs(x, 0.2) + wave(x, 0.53, 2.0))
   shown = screen_of("{part_job} --nose 0.8", "w")
   expect has_finish(shown, "TOO ROUGH", 1.793)
   expect has_cause(shown, "Feed", 73, 1.609, 0.2) and has_cause(shown, "Rest", 0, 0.002)
@@ -585,13 +587,13 @@ test "ripples with a weaker wave have their own spacing, unless it's at every th
     (0.3, "0.3", "FROM THE FEED", 0.3),
     (0.27, "0.1", "FROM THE FEED", 0.1),
   )
-  save_part(in_microns, x => wave(x, 0.1, 1.0) + wave(x, weaker, 0.9))
+  save_part(x => wave(x, 0.1, 1.0) + wave(x, weaker, 0.9))
   expect has_marks(screen_of("part.csv --feed {feed} --limit 0.7"), words, spacing)
 }
 
 test "no feed is advised for two patterns when neither matches it" {
   run_as_written()
-  save_part(in_microns, x => wave(x, 0.1, 1.0) + wave(x, 0.27, 0.9))
+  save_part(x => wave(x, 0.1, 1.0) + wave(x, 0.27, 0.9))
   shown = screen_of("part.csv --feed 0.3 --limit 0.7", "w")
   expect has_finish(shown, "TOO ROUGH", 0.769) and line_of(shown, "Feed") == "none"
   expect line_of(shown, "Wave").contains("every 0.1000 mm") and line_of(shown, "Try") == find_wave
@@ -599,7 +601,7 @@ test "no feed is advised for two patterns when neither matches it" {
 
 test "weaker chatter doesn't disown the feed marks" {
   run_as_written()
-  save_part(in_microns, x => arcs(x, 0.2) + wave(x, 0.37, 2.3))
+  save_part(x => arcs(x, 0.2) + wave(x, 0.37, 2.3))
   shown = screen_of("part.csv --feed 0.2 --limit 3.2")
   expect has_marks(shown, "FROM THE FEED", 0.2)
   expect has_finish(shown, "WITHIN LIMIT", 1.978) and not shown.contains("Caution")
@@ -607,7 +609,7 @@ test "weaker chatter doesn't disown the feed marks" {
 
 test "feed marks are found under stronger chatter" {
   run_as_written()
-  save_part(in_microns, x => arcs(x, 0.2) + wave(x, 0.53, 4.0))
+  save_part(x => arcs(x, 0.2) + wave(x, 0.53, 4.0))
   expect screen_of(part_job).contains("NOT THE FEED")
   shown = screen_of("{part_job} --nose 0.8", "w")
   expect has_cause(shown, "Feed", 41, 1.613, 0.2) and has_cause(shown, "Wave", 59, 2.033, 0.53)
@@ -616,7 +618,7 @@ test "feed marks are found under stronger chatter" {
 
 test "feed marks are found under a slow wave" {
   run_as_written()
-  save_part(in_microns, x => arcs(x, 0.1) + wave(x, 1.1, 5.0))
+  save_part(x => arcs(x, 0.1) + wave(x, 1.1, 5.0))
   command = "part.csv --feed 0.1 --limit 0.8"
   expect screen_of(command).contains("no regular spacing")
   shown = screen_of(command, "w")
@@ -629,7 +631,7 @@ const strict_job = "part.csv --feed 0.2 --limit 0.3 --nose 0.8"
 test "marks at half or twice the feed aren't Feed" {
   run_as_written()
   (spacing, ra, turns) = each((0.1, 0.403, "0.50"), (0.4, 6.047, "2.00"))
-  save_part(in_microns, x => arcs(x, spacing))
+  save_part(x => arcs(x, spacing))
   shown = screen_of(strict_job, "w")
   expect line_of(shown, "Feed") == "none"
   expect has_cause(shown, "Wave", 92, ra, spacing)
@@ -642,7 +644,7 @@ test "a gouge is all Rest, and so is a flat band" {
     (40.0, "100%  Ra 0.629 µm", "no feed to suggest; look for tearing, damage or a curve"),
     (0.0, "100%  Ra 0.000 µm", "no change needed"),
   )
-  save_part(in_microns, x => groove(x, 2.5, 0.05, depth))
+  save_part(x => groove(x, 2.5, 0.05, depth))
   shown = screen_of(strict_job, "w")
   expect ["Feed", "Wave", "Rest"].map(title => line_of(shown, title)) == ["none", "none", rest]
   expect line_of(shown, "Try") == words
@@ -650,7 +652,7 @@ test "a gouge is all Rest, and so is a flat band" {
 
 test "the causes follow the cutoff" {
   run_as_written()
-  save_part(in_microns, x => arcs(x, 0.2))
+  save_part(x => arcs(x, 0.2))
   command = "part.csv --feed 0.2 --limit 0.8"
   unmeasured = screen_of(command, "wcc")
   expect unmeasured.contains("NOT MEASURED") and unmeasured == screen_of(command, "cc")
@@ -677,7 +679,7 @@ test "a shorter cutoff or a caution about this feed withholds advice, but not a 
     ("--feed 0.003 --limit 0.3", "", "marks at this feed", no_advice),
     ("--feed 0.003 --limit 0.5", "", "marks at this feed", "no change needed"),
   )
-  save_part(in_microns, x => arcs(x, 0.1))
+  save_part(x => arcs(x, 0.1))
   shown = screen_of("part.csv {flags}", keys + "w")
   expect shown.contains("Caution") == (caution != "") and shown.contains(caution)
   expect line_of(shown, "Try") == words
@@ -685,7 +687,7 @@ test "a shorter cutoff or a caution about this feed withholds advice, but not a 
 
 // Seven scratches, every 0.4 mm from 0.675 mm. They're 8 µm deep, but for the middle one's 9.
 fn save_scratched_part() {
-  save_part(in_microns, x => {
+  save_part(x => {
     wave(x, 0.1, 1.0) + math.sum(List.filled_by(7, i => {
       groove(x, 0.675 + 0.4 * F64(i), 0.01, if i == 3 { 9.0 } else { 8.0 })
     }))
@@ -726,21 +728,19 @@ test "s visits just the scratches that are deeper than --scratch" {
 
 test "a chamfer in an excluded end doesn't make a straight part look tilted or wavy" {
   run_as_written()
-  save_part(in_microns, x => wave(x, 0.1, 1.0) + groove(x, 0.0, 0.1, 200.0))
+  save_part(x => wave(x, 0.1, 1.0) + groove(x, 0.0, 0.1, 200.0))
   shown = screen_of(fine_job)
   expect figure(shown, "tilt ") is some(tilt) and tilt.is_near(-0.01, 0.01)
   expect agrees(shown, "Wt ", 1.481, -3.0, 3.0) and has_finish(shown, "WITHIN LIMIT", 0.645)
 }
 
 // A shaft that's torn from 2 to 2.8 mm. Each nick is one sample, for `s` to put a cursor on.
-fn save_torn_part(nicks: [Int] = [1200, 2000, 2800, 4400], origin_microns: Int = 0) {
-  rows = List.filled_by(5601, i => {
-    height = wave(F64(i), 100.0, if 2000 <= i < 2800 { 3.0 } else { 1.0 })
-    nick = if nicks.has(i) { 10.0 } else { 0.0 }
-    "{origin_microns + i}e-3,{(height - nick).to_fixed(7)}\n"
-  })
-
-  Fs.files["part.csv"] = concat([in_microns, "\n", rows.join("")])
+fn save_torn_part(nicks: [F64] = [1.2, 2.0, 2.8, 4.4], origin: F64 = 0.0) {
+  save_part(
+    x => wave(x, 0.1, if 2.0 <= x < 2.8 { 3.0 } else { 1.0 })
+      - 10.0 * F64(nicks.count(at => at == x)),
+    row: (x, z) => both_columns(origin + x, z),
+  )
 }
 
 const torn_job = "part.csv --feed 0.1 --limit 1 --scratch 5"
@@ -791,10 +791,10 @@ test "a stretch follows the cursors, whichever is on the left" {
 test "a stretch counts only the complete lengths that lie wholly in it" {
   run_as_written()
   (left, right, words) = each(
-    (1500, 3300, "1.5000 to 3.3000 mm  Ra 1.906 µm from 800 of 1800 samples"),
-    (2000, 2800, "2.0000 to 2.8000 mm  Ra 1.918 µm from 800 samples"),
-    (2000, 2799, "2.0000 to 2.7990 mm  not measured"),
-    (2100, 2500, "2.1000 to 2.5000 mm  not measured"),
+    (1.5, 3.3, "1.5000 to 3.3000 mm  Ra 1.906 µm from 800 of 1800 samples"),
+    (2.0, 2.8, "2.0000 to 2.8000 mm  Ra 1.918 µm from 800 samples"),
+    (2.0, 2.799, "2.0000 to 2.7990 mm  not measured"),
+    (2.1, 2.5, "2.1000 to 2.5000 mm  not measured"),
   )
   save_torn_part([left, right])
   expect line_of(screen_of(torn_job, "ss sr"), "Stretch") == words
@@ -802,7 +802,7 @@ test "a stretch counts only the complete lengths that lie wholly in it" {
 
 test "a stretch says that it leaves out the ends" {
   run_as_written()
-  save_torn_part([1500, 3300])
+  save_torn_part([1.5, 3.3])
   shown = screen_of(torn_job, "\x1b[F \x1b[Hr")
   expect line_of(shown, "Stretch") == "0.0000 to 5.6000 mm  Ra 0.854 µm from 4800 of 5600 samples"
   expect shown.contains("WITHIN LIMIT  Ra 0.854 µm")
@@ -816,7 +816,7 @@ test "two cursors on one sample have no stretch to measure" {
 
 test "a stretch follows the cutoff" {
   run_as_written()
-  save_torn_part([1250, 3750])
+  save_torn_part([1.25, 3.75])
   keys = each("ss scr", "ss src")
   expect has_stretch(screen_of(torn_job, keys), "1.2500 to 3.7500", 1.049, 2500)
   shown = screen_of(torn_job, keys + "c")
@@ -836,7 +836,7 @@ test "w hides the Stretch line, and r can be switched meanwhile" {
 
 test "a stretch's positions are the file's own" {
   run_as_written()
-  save_torn_part(origin_microns: 12_000)
+  save_torn_part(origin: 12.0)
   expect has_stretch(screen_of(torn_job, around_tear + "r"), "14.0000 to 14.8000", 1.918, 800)
 }
 
@@ -850,22 +850,19 @@ test "a stretch from end to end has the Ra in Finish, from the samples that are 
 
 test "Ctrl-C isn't a success" {
   run_as_written()
-  Env.arguments = words(demo_job)
   Stdin.after(1s, "\x03")
-  expect main() == 130
+  expect run(demo_job) == 130
 }
 
 test "the terminal is put back after SIGTERM" {
   run_as_written()
-  Env.arguments = words(demo_job)
   Signals.after(1s, :term)
-  _ = main()
+  _ = run(demo_job)
   expect Terminal.mode is :normal and Signals.exit_signal == :term
 }
 
 test "it says so if there's no terminal" {
   run_as_written()
-  Env.arguments = words(demo_job)
   Terminal.attached = false
-  expect main() == 1 and Log.lines.any(line => line.contains("can't use the terminal"))
+  expect run(demo_job) == 1 and Log.lines.any(line => line.contains("can't use the terminal"))
 }
