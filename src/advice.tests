@@ -1,10 +1,9 @@
 import random
+import ./inspection { plain_job }
 import ./plain
 import ./units { Microns, Millimeters }
 
-fn job_of(feed: Int, limit: Int) -> Job {
-  Job { feed: Millimeters.units(feed), limit: Microns.units(limit), tolerance: 5 }
-}
+fn job_of(feed: Int, limit: Int) -> Job { plain_job(Millimeters.units(feed), Microns.units(limit)) }
 
 fn parts_of(take marks: List<Int>, take rest: List<Int>) -> Split {
   Split { wave: marks.map(_ => 0), feed: marks, rest, feed_spacing: 1, wave_spacing: none }

@@ -1,11 +1,11 @@
-import ./inspection { Feed, Job }
+import ./inspection { Feed, plain_job }
 import ./plain
 import ./stylus { Trace }
 import ./surfaces { Damage, Form, drawn_part, groove, scallop, trace_of, wave }
 import ./units { Millimeters }
 
 fn inspected(trace: Trace, feed: Feed) -> Inspection {
-  Inspection.new(trace, Job { feed, limit: 1.6, tolerance: 5 }, :usual)
+  Inspection.new(trace, plain_job(feed), :usual)
 }
 
 fn feed_of(microns: F64) -> Feed { Millimeters.units(nearest(1000.0 * microns)) }

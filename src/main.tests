@@ -6,6 +6,9 @@ import system { FakeDisk, FakeEnv, FakeLog, FakeStdin, FakeStdout }
 import unix { FakeTerminal }
 import extra/tui
 import ./plain
+import ./screens {
+  agrees, figure, find_wave, has_cause, has_finish, has_marks, has_stretch, line_of, no_advice,
+}
 import ./surfaces { added, groove, ground, surface, wave }
 
 with Env = FakeEnv.new(),
@@ -104,14 +107,6 @@ test "the finish is judged by the limit that was given, to the nanometer" {
   (limit, word) = each(("0.998", "TOO ROUGH"), ("0.999", "WITHIN LIMIT"))
   save_file("1\n-1\n".repeat(240))
   expect screen_of("part.csv --feed 0.1 --limit {limit} --step 10 --um").contains(word)
-}
-
-// Returns the number that first follows these words on the screen.
-fn figure(shown: Str, words: Str) -> F64? { (try shown.cut_text(words).1).cut(' ').0.to_float() }
-
-// Whether a figure is from `low` to `high` nanometers above the exact one.
-fn agrees(shown: Str, words: Str, microns: F64, low: F64, high: F64) -> Bool {
-  figure(shown, words) is some(read) and low <= 1000.0 * (read - microns) <= high
 }
 
 fn with_exponents(x: F64, z: F64) -> Text {
@@ -231,11 +226,6 @@ test "--um doesn't overrule a file that names other units" {
   run_as_written()
   save_part(x => wave(x, 0.2, 0.003), top: "x (mm),z (mm)")
   expect is_refused(part_job + each("", " --um"), "line 1: the heading has to give")
-}
-
-// Whether the screen has this verdict, with an Ra that's within 3 nm of this one.
-fn has_finish(shown: Str, verdict: Str, ra: F64) -> Bool {
-  agrees(shown, "Finish   {verdict}  Ra ", ra, -3.0, 3.0)
 }
 
 test "heights in µm are measured once the file or --um says so" {
@@ -422,12 +412,6 @@ test "a smooth part passes at just those cutoffs that are long enough" {
   expect shown.contains("cutoff is too short") == (current < enough)
 }
 
-// Returns the line of the screen that has this title, without the title.
-fn line_of(shown: Str, title: Str) -> Text {
-  found = shown.lines().first_where(line => line.starts_with("{title} ")) else panic("no {title}")
-  found[title.size..].trim()
-}
-
 test "a feed that's too wide for every cutoff is told how to get a verdict" {
   run_as_written()
   save_part(x => wave(x, 0.1, 1.0), step: 10_000)
@@ -479,18 +463,6 @@ test "a part that fails at the cutoff that was asked for doesn't pass at the nex
 
 // The marks of a 0.8 mm nose, in µm.
 fn arcs(x: F64, feed: F64) -> F64 { 625.0 * (x.floor_mod(feed) - feed / 2.0).powi(2) }
-
-// Whether a cause's line has this share, Ra and spacing, to within what the owner allows.
-fn has_cause(shown: Str, title: Str, share: Int, ra: F64, spacing: F64? = none) -> Bool {
-  line = line_of(shown, title)
-  line.cut('%').0.to_int() is some(read)
-    and (read - share).abs() <= 1
-    and agrees(line, "%  Ra ", ra, -30.0, 30.0)
-    and match spacing {
-      some(mm) => figure(line, "µm  every ") is some(apart) and apart.is_near(mm, 0.005 * mm)
-      none => line.ends_with("µm")
-    }
-}
 
 test "how far the marks are off the feed is given to the nearest tenth" {
   run_as_written()
@@ -568,14 +540,6 @@ test "chatter is told apart from the feed marks" {
   expect line_of(shown, "Wave") == "27%  Ra 1.017 µm  every 0.5300 mm = 2.65 turns"
   expect line_of(shown, "Try")
     == "feed 0.170 mm (Ra about 1.43 µm) or nose 1.2 mm (Ra about 1.37 µm)"
-}
-
-const find_wave = "no feed to suggest; find the wave's cause"
-const no_advice = "no advice from this measurement"
-
-// Whether Marks has these words, with a spacing that's within 0.0005 mm of this one.
-fn has_marks(shown: Str, words: Str, spacing: F64) -> Bool {
-  figure(shown, "Marks    {words}  every ") is some(read) and read.is_near(spacing, 0.0005)
 }
 
 test "ripples with a weaker wave have their own spacing, unless it's at every third one" {
@@ -745,14 +709,6 @@ fn save_torn_part(nicks: [F64] = [1.2, 2.0, 2.8, 4.4], origin: F64 = 0.0) {
 
 const torn_job = "part.csv --feed 0.1 --limit 1 --scratch 5"
 const around_tear = "sss ss"
-
-// Whether the Stretch line has these positions and this count, with an Ra that's within 3 nm.
-fn has_stretch(shown: Str, positions: Str, ra: F64, samples: Int) -> Bool {
-  line = line_of(shown, "Stretch")
-  line.starts_with("{positions} mm  Ra ")
-    and agrees(line, "Ra ", ra, -3.0, 3.0)
-    and line.ends_with(" µm from {samples} samples")
-}
 
 test "r swaps the Cursors line for a torn patch's Ra, and back" {
   run_as_written()

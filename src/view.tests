@@ -2,15 +2,16 @@
 import random
 import ./bands { Band }
 import ./demo
-import ./inspection { Feed, Inspection, Job, Limit }
+import ./inspection { Feed, Inspection, Job, Limit, plain_job }
 import ./plain
 import ./sampling { Cutoff }
+import ./screens { line_of }
 import ./stylus { Height, Step, Trace }
 import ./surfaces { ground, trace_of }
 import ./units
 
 fn app_for(trace: Trace, feed: Feed = 0.2, limit: Limit = 1.6) -> App {
-  app_with(trace, Job { feed, limit, tolerance: 5 })
+  app_with(trace, plain_job(feed, limit))
 }
 
 fn app_with(trace: Trace, job: Job) -> App {
@@ -49,8 +50,7 @@ test "another job gets other verdicts" {
 test "the marks' percentage is the nearest tenth that agrees with the words beside it" {
   (feed, tolerance) = (189_000 + 173 * each(0..130), each(0, 25, 50))
   job = Job {
-    feed: units.Millimeters.units(feed),
-    limit: 1.6,
+    ..plain_job(units.Millimeters.units(feed)),
     tolerance: inspection.Percent.units(tolerance),
   }
 
@@ -96,14 +96,14 @@ test "c measures again with the next cutoff" {
 
 test "NO VERDICT keeps the figures and the other findings, and asks for a longer cutoff" {
   shown = screen(app_for(demo.shaft(), limit: 3.2), "cccc")
-  finish = shown.lines().first_where(line => line.starts_with("Finish")) else panic("no finish")
-  expect finish.starts_with("Finish   NO VERDICT  Ra 1.") and finish.contains("µm   Rz ")
+  finish = line_of(shown, "Finish")
+  expect finish.starts_with("NO VERDICT  Ra 1.") and finish.contains("µm   Rz ")
   expect finish.ends_with("a longer cutoff is needed")
   expect ["Wt ", "Rt ", "22 × 250 used", "FROM THE FEED", "2 found"].all(s => shown.contains(s))
 }
 
 test "NO VERDICT looks like the warning NOT MEASURED" {
-  job = Job { feed: 0.2, limit: 3.2, tolerance: 5 }
+  job = plain_job(limit: 3.2)
   words = [Cutoff.fine, :coarsest]
     .flat_map(cutoff => report.findings(Inspection.new(demo.shaft(), job, cutoff)))
     .filter(line => line[0].text.starts_with("Finish"))
@@ -180,7 +180,7 @@ test "a short screen doesn't pass the rough shaft without its caution" {
 test "any screen that shows a verdict shows all of its cautions" {
   size = (each(21, 40, 80), each(1..=24))
   (cutoff, verdict) = each((some(Cutoff.usual), "WITHIN"), (none, "VERDICT"))
-  app = app_with(trace_of(2000, _ => 0.0), Job { feed: 0.5, limit: 1.6, tolerance: 5, cutoff })
+  app = app_with(trace_of(2000, _ => 0.0), Job { ..plain_job(0.5), cutoff })
   shown = screen(app, "", size).words().list().join(" ")
   expect shown.contains(verdict) or size.1 < 24
   expect not shown.contains(verdict)
@@ -407,10 +407,6 @@ test "w hides no caution, verdict or magnification on any screen" {
   }
 }
 
-fn stretch_line(shown: Str) -> Text {
-  shown.lines().first_where(line => line.starts_with("Stretch")) else panic("there's no stretch")
-}
-
 const cursor_keys: List<Text> = [
   " ",
   " ",
@@ -433,7 +429,7 @@ test "the Stretch line agrees with a plain measurement, after any keys" (seed: u
   var rng = random.new(seed)
   count = 20 + rng.below(300)
   heights = surfaces.added(ground(count, seed, 2.0, 1200.0), surfaces.surface(count, x => 40.0 * x))
-  job = Job { feed: 0.2, limit: 1.6, tolerance: 5, scratch: 0.5 }
+  job = Job { ..plain_job(), scratch: 0.5 }
   var app = app_with(Trace { step: 25_000.0, heights }, job)
   var session = ui.Session.new((80, 24))
   session.send_keys(
@@ -443,8 +439,8 @@ test "the Stretch line agrees with a plain measurement, after any keys" (seed: u
 
   (a, b) = (app.cursors.a, app.cursors.b)
   (from, to) = (0.025 * F64(min(a, b)), 0.025 * F64(max(a, b)))
-  line = stretch_line(frame.text())
-  reading = line.strip_prefix("Stretch  {from.to_fixed(4)} to {to.to_fixed(4)} mm  ")
+  line = line_of(frame.text(), "Stretch")
+  reading = line.strip_prefix("{from.to_fixed(4)} to {to.to_fixed(4)} mm  ")
     else panic("the positions are wrong")
   microns = heights.map(z => F64(z) / 1000.0)
   some((ra, samples)) = plain.stretch(
@@ -467,7 +463,7 @@ test "the Stretch line agrees with a plain measurement, after any keys" (seed: u
 
 test "a stretch of a single sample isn't measured" {
   shown = screen(app_for(demo.shaft()), "rM" + "+".repeat(20) + right)
-  expect stretch_line(shown) == "Stretch  0.4700 to 0.4710 mm  not measured"
+  expect line_of(shown, "Stretch") == "0.4700 to 0.4710 mm  not measured"
 }
 
 test "neither r nor moving a cursor changes the verdict, the counts, a caution or the advice" {
@@ -488,7 +484,7 @@ test "r changes no line but Cursors, on any screen" {
 }
 
 test "w doesn't hide the Stretch line on a trace that's NOT MEASURED" {
-  expect stretch_line(screen(app_for(demo.shaft()), "rwcc")).ends_with("mm  not measured")
+  expect line_of(screen(app_for(demo.shaft()), "rwcc"), "Stretch").ends_with("mm  not measured")
 }
 
 type Few = Int where 0 <= it <= 40

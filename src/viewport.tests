@@ -1,5 +1,5 @@
 import ./demo
-import ./inspection { Job }
+import ./inspection { plain_job }
 
 const screen = Room { columns: 80, rows: [2, 3, 5] }
 
@@ -39,7 +39,7 @@ test "panning reaches each end, and turns back at once" {
 }
 
 test "each band has its own vertical magnification" {
-  found = Inspection.new(demo.shaft(), Job { feed: 0.2, limit: 1.6, tolerance: 5 }, :usual)
+  found = Inspection.new(demo.shaft(), plain_job(), :usual)
   var viewport = Viewport.new()
   viewport.heighten(2, found, :roughness, screen)
   expect Band.all.map(band => viewport.vertical_for(found, band, screen).label())
