@@ -1,9 +1,6 @@
 // These tests run the real main on a fake terminal. Time is simulated, so waiting takes no time.
 import math
 import random
-import sockets { FakeSignals }
-import system { FakeDisk, FakeEnv, FakeLog, FakeStdin, FakeStdout }
-import unix { FakeTerminal }
 import extra/tui
 import ./plain
 import ./screens {
@@ -11,20 +8,14 @@ import ./screens {
 }
 import ./surfaces { added, groove, ground, surface, wave }
 
-with Env = FakeEnv.new(),
-  Fs, Disk = FakeDisk.new(),
-  Log = FakeLog.new(),
-  Signals = FakeSignals.new(),
-  Stdin = FakeStdin { input: [], stays_open: true },
-  Stdout, Console = FakeStdout.new(),
-  Terminal = FakeTerminal.new()
+with main
 
-const demo_job = "--demo --feed 0.2 --limit 1.6"
-const part_job = "part.csv --feed 0.2 --limit 1.6"
-const fine_job = "part.csv --feed 0.1 --limit 1.6"
+pub const demo_job = "--demo --feed 0.2 --limit 1.6"
+pub const part_job = "part.csv --feed 0.2 --limit 1.6"
+pub const fine_job = "part.csv --feed 0.1 --limit 1.6"
 
 // Returns the command's exit code. The output and the log are then this run's alone.
-fn run(command: Str) -> u8 {
+pub fn run(command: Str) -> u8 {
   Env.arguments = command.words().map(word => "{word}")
   Stdout.out = []
   Log.lines = []
@@ -32,7 +23,7 @@ fn run(command: Str) -> u8 {
 }
 
 // Runs the command, types the keys and quits. Returns the screen before the terminal was put back.
-fn screen_of(command: Str, keys: Str = "") -> Text {
+pub fn screen_of(command: Str, keys: Str = "") -> Text {
   Stdin.after(1s, keys)
   Stdin.after(2s, "q")
   expect run(command) == 0
@@ -44,16 +35,16 @@ fn screen_of(command: Str, keys: Str = "") -> Text {
 }
 
 // Whether the command ends as it does for a bad file, with these words in its message.
-fn is_refused(command: Str, message: Str) -> Bool {
+pub fn is_refused(command: Str, message: Str) -> Bool {
   Stdin.after(1s, "q")  // in case it opens
   run(command) == 1 and Stdout.out.is_empty() and Log.lines.any(line => line.contains(message))
 }
 
-fn save_file(text: [u8]) { Fs.files["part.csv"] = copy text }
+pub fn save_file(text: [u8]) { Fs.files["part.csv"] = copy text }
 
 // Saves the lines in `top`, and then `count` samples that are `step` nanometers apart. `height`
 // takes a position in mm, and `row` writes a sample's line from its position and its height.
-fn save_part(
+pub fn save_part(
   height: fn(F64) -> F64,
   top: [u8] = "x (mm),z (um)",
   count: Size = 5601,
@@ -68,9 +59,9 @@ fn save_part(
   save_file(concat([top, if top.is_empty() { "" } else { "\n" }, rows.join("")]))
 }
 
-fn both_columns(x: F64, z: F64) -> Text { "{x.to_fixed(6)},{z.to_fixed(7)}" }
+pub fn both_columns(x: F64, z: F64) -> Text { "{x.to_fixed(6)},{z.to_fixed(7)}" }
 
-fn height_alone(_x: F64, z: F64) -> Text { z.to_fixed(7) }
+pub fn height_alone(_x: F64, z: F64) -> Text { z.to_fixed(7) }
 
 test "a file is measured, q quits, and the terminal is put back" {
   run_as_written()  // If the q were lost, the program would rightly keep running.
@@ -200,146 +191,6 @@ test "a bad command line is refused" {
     "part.csv --feed 0.2 --limit 1 --step 0",
   )
   expect run(command) == 2
-}
-
-test "a bad file is refused with its line" {
-  run_as_written()
-  expect is_refused(fine_job, "no such file")
-  save_file("0,1\n1,x\n")
-  expect is_refused(fine_job, "line 2: expected a height")
-}
-
-test "a rough shaft that's written in mm gets no verdict" {
-  run_as_written()
-  heading = each("x (millimeters),z (millimeters)", "Xmm,Zmm", "# x_mm,z_mm")
-  save_part(x => 0.001611 * (math.pi * x / 0.01).cos(), heading, count: 480, step: 10_000)
-  expect is_refused("part.csv --feed 0.2 --limit 1.2", "line 1: the heading has to give")
-}
-
-test "a rough shaft in mm gets no verdict if its file doesn't give the heights' unit" {
-  run_as_written()
-  save_part(x => wave(x, 0.2, 0.003), top: each("", "x,z", "# z1_mm", "# tip 2 um"))
-  expect is_refused(part_job, "--um")
-}
-
-test "--um doesn't overrule a file that names other units" {
-  run_as_written()
-  save_part(x => wave(x, 0.2, 0.003), top: "x (mm),z (mm)")
-  expect is_refused(part_job + each("", " --um"), "line 1: the heading has to give")
-}
-
-test "heights in µm are measured once the file or --um says so" {
-  run_as_written()
-  (top, flag) = each(("", "--um"), ("# x_mm,z_um", ""))
-  save_part(x => wave(x, 0.2, 3.0), top: "")
-  expect is_refused(part_job, "--um")
-  save_part(x => wave(x, 0.2, 3.0), top)
-  expect has_finish(screen_of("{part_job} {flag}"), "TOO ROUGH", 1.914)
-}
-
-test "heights alone are measured once the file or --um says that they're in µm" {
-  run_as_written()
-  (top, flag) = each(("", "--um"), ("z (um)", ""))
-  save_part(x => wave(x, 0.2, 3.0), "", row: height_alone)
-  expect is_refused("{part_job} --step 1", "--um")
-  save_part(x => wave(x, 0.2, 3.0), top, row: height_alone)
-  expect has_finish(screen_of("{part_job} --step 1 {flag}"), "TOO ROUGH", 1.914)
-}
-
-test "heights that a comment gives in mm are refused, though another mentions µm" {
-  run_as_written()
-  top = each(
-    "# height in mm\n# roughness in um",
-    "# height in mm\n# tip radius in um",
-    "# Z unit: mm\n# Roughness unit: um",
-    "# x and z in mm\n# roughness values in um",
-    "# z (mm)\n# scratch depth (um)",
-    "# Höhe in mm\n# roughness in um",
-    "# heights in mm, roughness in um",
-  )
-  save_part(x => wave(x, 0.1, 0.005), top)
-  expect is_refused(fine_job + each("", " --um"), "heights in µm, even with --um")
-}
-
-test "mm may be the positions' or a number's, or be overruled by a heading" {
-  run_as_written()
-  top = each(
-    "# x in mm\n# z in um",
-    "# feed 0.1 mm\n# z in um",
-    "# x in mm, z in um",
-    "# Weg (mm),Höhe (µm)",
-    "# diameter in mm\nx (mm),z (um)",
-  )
-  save_part(x => wave(x, 0.1, 5.0), top)
-  expect has_finish(screen_of(fine_job), "TOO ROUGH", 3.185)
-}
-
-test "positions in µm aren't read as mm" {
-  run_as_written()
-  top = each(
-    "x and z in um",
-    "x,z (both um)",
-    "# x and z in um",
-    "# position and height in microns",
-    "# units: um",
-  )
-  save_part(x => wave(x, 0.1, 5.0), top, 22_401, step: 250, row: (x, z) => {
-    both_columns(1000.0 * x, z)
-  })
-
-  expect is_refused(fine_job + each("", " --um"), "has to give positions in mm")
-}
-
-test "µm may be the heights' alone, or the whole file's if it has only heights" {
-  run_as_written()
-  (top, flag) = each(("x,z (um)", ""), ("# z in um", ""), ("# units: um", " --step 0.25"))
-  save_part(x => wave(x, 0.1, 5.0), top, 22_401, step: 250, row: (x, z) => {
-    if flag == "" { both_columns(x, z) } else { height_alone(x, z) }
-  })
-
-  expect has_finish(screen_of(fine_job + flag), "TOO ROUGH", 3.186)
-}
-
-// Saves a part with a column for errors. From `lost` mm on, it has an error and no height.
-fn save_part_with_errors(gap: Str, has_positions: Bool, lost: F64) {
-  first = if has_positions { 0 } else { 1 }
-  save_part(
-    x => wave(x, 0.1, 3.0),
-    ["x (mm)", "z (um)", "error"][first..].join(gap),
-    row: (x, z) => {
-      cells: List<Text> = if x < lost { ["{x}", z.to_fixed(3), ""] } else { ["{x}", "", "1"] }
-      cells[first..].join(gap)
-    },
-  )
-}
-
-test "a missing height isn't taken from the next column" {
-  run_as_written()
-  (gap, flag) = (each(",", ";", "\t", ", "), each("", " --step 1"))
-  save_part_with_errors(gap, flag == "", lost: 4.0)
-  expect is_refused(fine_job + flag, "line 4002: there's an empty cell")
-}
-
-test "an empty column after the heights does no harm" {
-  run_as_written()
-  (gap, flag) = (each(",", ";", "\t", ", "), each("", " --step 1"))
-  save_part_with_errors(gap, flag == "", lost: F64.infinity())
-  expect has_finish(screen_of(fine_job + flag), "TOO ROUGH", 1.911)
-}
-
-test "quoted numbers aren't taken for a heading" {
-  run_as_written()
-  save_part(x => wave(x, 0.1, 3.0), "", row: (x, z) => "\"{x.to_fixed(4)}\",\"{z.to_fixed(3)}\"")
-  expect is_refused(
-    fine_job + each("", " --um"),
-    "line 1: expected a height, or a position and a height",
-  )
-}
-
-test "a heading may be in quotes" {
-  run_as_written()
-  save_part(x => wave(x, 0.1, 3.0), top: `"x (mm)","z (um)"`)
-  expect has_finish(screen_of(fine_job), "TOO ROUGH", 1.911)
 }
 
 test "pressing c doesn't pass a rough shaft" {
