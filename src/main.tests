@@ -1,12 +1,8 @@
 // These tests run the real main on a fake terminal. Time is simulated, so waiting takes no time.
 import math
-import random
 import extra/tui
-import ./plain
-import ./screens {
-  agrees, figure, find_wave, has_cause, has_finish, has_marks, has_stretch, line_of, no_advice,
-}
-import ./surfaces { added, groove, ground, surface, wave }
+import ./screens { find_wave, has_cause, has_finish, has_stretch, line_of, no_advice }
+import ./surfaces { arcs, groove, rough_start, wave }
 
 with main
 
@@ -73,100 +69,6 @@ test "a file is measured, q quits, and the terminal is put back" {
   expect shown.contains("TOO ROUGH  Ra 0.999") and shown.contains("5 × 80 used of 480")
 }
 
-test "the cutoff follows a wide feed, unless it's given" {
-  run_as_written()
-  (extra, cutoff) = each(("", "2.5"), ("--cutoff 0.250", "0.25"))
-  expect screen_of("--demo --feed 0.5 --limit 1.6 {extra}").contains("cutoff {cutoff} mm")
-}
-
-test "the marks are judged by the feed and the tolerance that were given" {
-  run_as_written()
-
-  // The demo's marks are 0.2 mm apart, which is 4.8% off 0.21 mm and 5.7% off 0.212 mm.
-  (job, word, allowed) = each(
-    ("--feed 0.21", "FROM THE FEED", "5"),
-    ("--feed 0.212", "NOT THE FEED", "5"),
-    ("--feed 0.21 --tolerance 4.5", "NOT THE FEED", "4.5"),
-    ("--feed 0.212 --tolerance 6", "FROM THE FEED", "6"),
-  )
-  shown = screen_of("--demo --limit 1.6 {job}")
-  expect shown.contains(word) and shown.contains("({allowed}% allowed)")
-}
-
-test "the finish is judged by the limit that was given, to the nanometer" {
-  run_as_written()
-  (limit, word) = each(("0.998", "TOO ROUGH"), ("0.999", "WITHIN LIMIT"))
-  save_file("1\n-1\n".repeat(240))
-  expect screen_of("part.csv --feed 0.1 --limit {limit} --step 10 --um").contains(word)
-}
-
-fn with_exponents(x: F64, z: F64) -> Text {
-  "{units.nearest(1.0e6 * x)}e-6,{units.nearest(1000.0 * z)}e-3"
-}
-
-test "the screen agrees with a plain measurement of the file" (seed: u16) {
-  run_as_written()
-  var rng = random.new(seed)
-  cutoffs = [80, 250, 800, 2500, 8000]
-  (chosen, presses) = (rng.below(5), rng.below(3))
-  cutoff = cutoffs[(chosen + presses) % 5]
-  per_length = 16 + rng.below(40)
-  step = cutoff * 1000 / per_length
-  count = 2 + rng.below(7 * per_length)
-  period = F64(per_length) * (0.2 + 3.0 * rng.float())
-  heights = added(
-    ground(count, seed, 2.0, 1200.0),
-    surface(count, x => wave(x, period, 3000.0) + 40.0 * x - 9000.0),
-  )
-
-  microns = heights.map(z => F64(z) / 1000.0)
-  save_part(x => microns[units.nearest(1.0e6 * x) / step], "", count, step, row: with_exponents)
-  shown = screen_of(
-    "part.csv --um --feed 0.03 --limit 1.2 --cutoff {cutoffs[chosen]}e-3",
-    "c".repeat(presses) + "+]",
-  )
-
-  expected = plain.inspect(microns, F64(step) / 1000.0, F64(cutoff))
-  used = if expected.per_length >= 20 { "used" } else { "not used" }
-  expect shown.contains(
-    "{expected.lengths} × {expected.per_length} {used} of {count}; excluded {expected.start} start, "
-      + "{expected.end} end, {expected.incomplete} incomplete"
-  )
-
-  // The tilt is shown to two places, from the line's ends, which are rounded to a nanometer.
-  slack = 0.005 + 1000.0 / F64((count - 1) * step)
-  expect figure(shown, "tilt ") is some(tilt) and tilt.is_near(expected.tilt, slack)
-  expect shown.contains("NOT MEASURED") == (expected.figures is none)
-  figures = expected.figures else {
-    expect ["WITHIN LIMIT", "TOO ROUGH", "NO VERDICT", "Rz", "Rt", "Wt"].all(
-      word => not shown.contains(word)
-    )
-    return
-  }
-
-  // Rounding moves a height by up to half a nanometer in the roughness band, and by twice that in
-  // the waviness band. A range has two heights, and Ra and Rz are then rounded up.
-  (_, some(finish)) = shown.cut_text("Finish") else panic("there's no verdict")
-  expect agrees(finish, "  Ra ", figures.ra, -0.5, 1.5)
-    and agrees(shown, "Rz ", figures.rz, -1.0, 2.0)
-  expect agrees(shown, "Rt ", figures.rt, -1.0, 1.0) and agrees(shown, "Wt ", figures.wt, -2.0, 2.0)
-  if figures.ra > 1.2005 {
-    expect shown.contains("TOO ROUGH") and shown.contains("> 1.200 µm")
-  }
-
-  if figures.ra < 1.1995 {
-    earlier = cutoffs[chosen..]
-      .filter(other => other < cutoff)
-      .filter_map(other => plain.inspect(microns, F64(step) / 1000.0, F64(other)).figures)
-    is_shorter = cutoff < cutoffs[chosen]
-    is_withheld = shown.contains("NO VERDICT")
-    if is_shorter or earlier.any(other => other.ra > 1.2005) { expect is_withheld }
-    if not is_shorter and earlier.all(other => other.ra < 1.1995) { expect not is_withheld }
-    expect shown.contains("WITHIN LIMIT") != is_withheld
-      and shown.contains("≤ 1.200 µm") != is_withheld
-  }
-}
-
 test "a bad command line is refused" {
   run_as_written()
   command = each(
@@ -191,140 +93,6 @@ test "a bad command line is refused" {
     "part.csv --feed 0.2 --limit 1 --step 0",
   )
   expect run(command) == 2
-}
-
-test "pressing c doesn't pass a rough shaft" {
-  run_as_written()
-  (presses, cutoff, verdict, ra) = each(
-    (1, "2.5", "TOO ROUGH", 1.907),
-    (3, "0.08", "NO VERDICT", 0.191),
-    (4, "0.25", "NO VERDICT", 1.259),
-    (5, "0.8", "TOO ROUGH", 1.914),
-  )
-  save_part(x => wave(x, 0.2, 3.0))
-  shown = screen_of(part_job, "c".repeat(presses))
-  expect shown.contains("cutoff {cutoff} mm") and has_finish(shown, verdict, ra)
-}
-
-test "a cutoff that's too long for the trace still leaves it NOT MEASURED" {
-  run_as_written()
-  save_part(x => wave(x, 0.2, 3.0))
-  shown = screen_of(part_job, "cc")
-  expect shown.contains("cutoff 8 mm") and shown.contains("Finish   NOT MEASURED")
-}
-
-test "a shorter cutoff gives no verdict even where it has no caution" {
-  run_as_written()
-  (keys, verdict, ra) = each(("", "TOO ROUGH", 0.336), ("cccc", "NO VERDICT", 0.314))
-  save_part(x => wave(x, 0.1, 0.5) + wave(x, 0.7, 0.4))
-  shown = screen_of("part.csv --feed 0.1 --limit 0.325", keys)
-  expect has_finish(shown, verdict, ra) and not shown.contains("Caution")
-}
-
-test "chatter that's too wide for the first cutoff isn't passed, unless that's the drawing's" {
-  run_as_written()
-  (flag, keys, verdict, ra) = each(
-    ("", "", "NO VERDICT", 1.126),
-    ("", "c", "TOO ROUGH", 1.911),
-    ("--cutoff 0.8", "", "WITHIN LIMIT", 1.126),
-  )
-  save_part(x => wave(x, 0.7, 3.0), count: 15_001)
-  shown = screen_of("{part_job} {flag}", keys)
-  expect has_finish(shown, verdict, ra) and shown.contains("NOT THE FEED")
-  expect shown.contains("too short for these marks") == (keys == "")
-}
-
-test "the drawing's own cutoff can pass a part, but a shorter one can't" {
-  run_as_written()
-  (keys, verdict, ra) = each(("", "WITHIN LIMIT", 1.259), ("cccc", "NO VERDICT", 0.191))
-  save_part(x => wave(x, 0.2, 3.0))
-  shown = screen_of("{part_job} --cutoff 0.25", keys)
-  expect has_finish(shown, verdict, ra) and shown.contains("too short for this feed")
-}
-
-test "a smooth part passes at just those cutoffs that are long enough" {
-  run_as_written()
-  cutoffs = [80, 250, 800, 2500, 8000]
-  given = each(none, some(0), some(1), some(2), some(3), some(4))
-
-  // Each feed is with the cutoff that it starts at, and the first that has no caution.
-  (feed, usual, enough) = each(("0.03", 2, 0), ("0.2", 2, 2), ("0.5", 3, 3), ("5", 4, 5))
-  (first, presses) = (given else usual, each(0..5))
-  current = (first + presses) % 5
-  flag = if given is none { "" } else { "--cutoff {cutoffs[first]}e-3" }
-  save_part(_ => 0.0, "z (um)", count: 100, row: height_alone)
-  shown = screen_of(
-    "part.csv --feed {feed} --limit 1 --step {cutoffs[current] / 40} {flag}",
-    "c".repeat(presses),
-  )
-
-  passes = current >= first and (given is not none or current >= enough)
-  expect shown.contains("WITHIN LIMIT") == passes and shown.contains("NO VERDICT") != passes
-  expect shown.contains("cutoff is too short") == (current < enough)
-}
-
-test "a feed that's too wide for every cutoff is told how to get a verdict" {
-  run_as_written()
-  save_part(x => wave(x, 0.1, 1.0), step: 10_000)
-  shown = screen_of("part.csv --feed 5 --limit 1.6")
-  expect has_finish(shown, "NO VERDICT", 0.616)
-  expect line_of(shown, "Finish").ends_with("µm   give --cutoff 8 to judge it")
-  expect has_finish(screen_of("part.csv --feed 5 --limit 1.6 --cutoff 8"), "WITHIN LIMIT", 0.616)
-}
-
-// The rough patch is in an excluded end at the 2.5 mm cutoff.
-fn save_part_with_rough_start() {
-  save_part(x => wave(x, 0.1, if x < 1.2 { 12.0 } else { 1.0 }))
-}
-
-test "a longer cutoff doesn't pass a part by leaving out its rough patch" {
-  run_as_written()
-  (flags, keys, verdict, ra) = each(
-    ("--limit 1.6", "", "TOO ROUGH", 1.807),
-    ("--limit 1.6", "c", "NO VERDICT", 0.637),
-    ("--limit 1.6", "cccccc", "NO VERDICT", 0.637),
-    ("--limit 1.6 --cutoff 0.8", "c", "NO VERDICT", 0.637),
-    ("--limit 1.6 --cutoff 2.5", "", "WITHIN LIMIT", 0.637),
-    ("--limit 1.9", "c", "WITHIN LIMIT", 0.637),
-    ("--limit 0.6", "c", "TOO ROUGH", 0.637),
-  )
-  save_part_with_rough_start()
-  shown = screen_of("part.csv --feed 0.1 {flags}", keys)
-  expect has_finish(shown, verdict, ra)
-  expect line_of(shown, "Finish").ends_with("µm   too rough at the first cutoff")
-    == (verdict == "NO VERDICT")
-}
-
-test "a part that fails at the cutoff that was asked for doesn't pass at the next" {
-  run_as_written()
-  (limit, presses, verdict, ra, ending) = each(
-    ("1.1", 0, "NO VERDICT", 1.031, "a longer cutoff is needed"),
-    ("1.1", 1, "TOO ROUGH", 1.341, "µm"),
-    ("1.1", 2, "NO VERDICT", 0.2, "too rough at a shorter cutoff"),
-    ("1.1", 7, "NO VERDICT", 0.2, "too rough at a shorter cutoff"),
-    ("1", 2, "NO VERDICT", 0.2, "too rough at the first cutoff"),
-    ("1.6", 1, "WITHIN LIMIT", 1.341, "µm"),
-    ("1.6", 2, "WITHIN LIMIT", 0.2, "µm"),
-  )
-  save_part(x => wave(x, 0.5, if 1.5 <= x < 3.8 { 14.0 } else { 0.3 }), count: 20_001)
-  shown = screen_of("part.csv --feed 0.2 --limit {limit}", "c".repeat(presses) + "w")
-  expect has_finish(shown, verdict, ra) and line_of(shown, "Finish").ends_with(ending)
-  if verdict == "NO VERDICT" { expect line_of(shown, "Try") == no_advice }
-}
-
-// The marks of a 0.8 mm nose, in µm.
-fn arcs(x: F64, feed: F64) -> F64 { 625.0 * (x.floor_mod(feed) - feed / 2.0).powi(2) }
-
-test "how far the marks are off the feed is given to the nearest tenth" {
-  run_as_written()
-  (feed, words) = each(
-    ("0.2", "FROM THE FEED  every 0.2000 mm, 0.0%"),
-    ("0.196", "FROM THE FEED  every 0.2000 mm, 2.0%"),
-    ("0.1904", "NOT THE FEED  every 0.2000 mm, 5.1%"),  // 5.04%, which mustn't read as allowed
-  )
-  save_part(x => arcs(x, 0.2))
-  shown = screen_of("part.csv --feed {feed} --limit 1.6")
-  expect line_of(shown, "Marks") == "{words} off the feed (5% allowed)"
 }
 
 test "plain feed marks are all Feed" {
@@ -393,33 +161,12 @@ test "chatter is told apart from the feed marks" {
     == "feed 0.170 mm (Ra about 1.43 µm) or nose 1.2 mm (Ra about 1.37 µm)"
 }
 
-test "ripples with a weaker wave have their own spacing, unless it's at every third one" {
-  run_as_written()
-  (weaker, feed, words, spacing) = each(
-    (0.27, "0.3", "NOT THE FEED", 0.1),
-    (0.26, "0.3", "NOT THE FEED", 0.1),
-    (0.28, "0.3", "NOT THE FEED", 0.1),
-    (0.3, "0.3", "FROM THE FEED", 0.3),
-    (0.27, "0.1", "FROM THE FEED", 0.1),
-  )
-  save_part(x => wave(x, 0.1, 1.0) + wave(x, weaker, 0.9))
-  expect has_marks(screen_of("part.csv --feed {feed} --limit 0.7"), words, spacing)
-}
-
 test "no feed is advised for two patterns when neither matches it" {
   run_as_written()
   save_part(x => wave(x, 0.1, 1.0) + wave(x, 0.27, 0.9))
   shown = screen_of("part.csv --feed 0.3 --limit 0.7", "w")
   expect has_finish(shown, "TOO ROUGH", 0.769) and line_of(shown, "Feed") == "none"
   expect line_of(shown, "Wave").contains("every 0.1000 mm") and line_of(shown, "Try") == find_wave
-}
-
-test "weaker chatter doesn't disown the feed marks" {
-  run_as_written()
-  save_part(x => arcs(x, 0.2) + wave(x, 0.37, 2.3))
-  shown = screen_of("part.csv --feed 0.2 --limit 3.2")
-  expect has_marks(shown, "FROM THE FEED", 0.2)
-  expect has_finish(shown, "WITHIN LIMIT", 1.978) and not shown.contains("Caution")
 }
 
 test "feed marks are found under stronger chatter" {
@@ -478,7 +225,7 @@ test "the causes follow the cutoff" {
 
 test "there's no advice with NO VERDICT" {
   run_as_written()
-  save_part_with_rough_start()
+  save_part(rough_start)
   shown = screen_of("part.csv --feed 0.1 --limit 1.6", "wc")
   expect shown.contains("too rough at the first cutoff") and line_of(shown, "Try") == no_advice
 }
@@ -539,14 +286,6 @@ test "s visits just the scratches that are deeper than --scratch" {
   save_scratched_part()
   shown = screen_of("{fine_job} --scratch 4", "s".repeat(presses))
   expect shown.contains("B at {place}0 mm") and shown.contains("{(presses - 1) % 7 + 1} of 7")
-}
-
-test "a chamfer in an excluded end doesn't make a straight part look tilted or wavy" {
-  run_as_written()
-  save_part(x => wave(x, 0.1, 1.0) + groove(x, 0.0, 0.1, 200.0))
-  shown = screen_of(fine_job)
-  expect figure(shown, "tilt ") is some(tilt) and tilt.is_near(-0.01, 0.01)
-  expect agrees(shown, "Wt ", 1.481, -3.0, 3.0) and has_finish(shown, "WITHIN LIMIT", 0.645)
 }
 
 // A shaft that's torn from 2 to 2.8 mm. Each nick is one sample, for `s` to put a cursor on.

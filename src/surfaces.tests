@@ -78,3 +78,13 @@ pub fn drawn_part(seed: Int, damage: Damage) -> Part {
 
   Part { heights: added(cut, ground(count, seed, 2.0, 50.0)), period, at, half_width }
 }
+
+// These two are for files, so they take a position in mm and return a height in µm.
+
+// The marks of a 0.8 mm nose.
+pub fn arcs(x: F64, feed: F64) -> F64 { 625.0 * (x.floor_mod(feed) - feed / 2.0).powi(2) }
+
+// The rough patch is in an excluded end at the 2.5 mm cutoff.
+pub fn rough_start(x: F64) -> F64 {
+  wave(x, 0.1, if x < 1.2 { 12.0 } else { 1.0 })
+}
