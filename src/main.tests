@@ -2,6 +2,7 @@
 // This file has the helpers that run it, and the tests of the command line and the terminal. Each
 // other subject has a file of its own, such as main_loading.tests.
 import extra/tui
+import ./screens { has_finish, line_of }
 
 with main
 
@@ -66,6 +67,14 @@ test "a file is measured, q quits, and the terminal is put back" {
 
   // The filter's window is cut off at half a cutoff, so it takes 0.1% of even the finest wave.
   expect shown.contains("TOO ROUGH  Ra 0.999") and shown.contains("5 × 80 used of 480")
+}
+
+test "the example in README.md runs as shown, and --um doesn't change it" {
+  run_as_written()
+  shown = screen_of(demo_job, "+++mm")
+  expect has_finish(shown, "TOO ROUGH", 2.155)
+  expect line_of(shown, "Cursors") == "0.6000 mm apart = 3.00 turns  B at 1.0700 mm, 5.570 µm"
+  expect screen_of("{demo_job} --um", "+++mm") == shown
 }
 
 test "a bad command line is refused" {

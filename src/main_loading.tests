@@ -3,29 +3,45 @@ import math
 import ./main {
   both_columns, fine_job, height_alone, is_refused, part_job, save_file, save_part, screen_of,
 }
-import ./screens { has_finish }
+import ./screens { has_finish, line_of }
 import ./surfaces { wave }
 
 with main
 
-// Saves a part with a column for errors. From `lost` mm on, it has an error and no height.
-fn save_part_with_errors(gap: Str, has_positions: Bool, lost: F64) {
-  first = if has_positions { 0 } else { 1 }
-  save_part(
-    x => wave(x, 0.1, 3.0),
-    ["x (mm)", "z (um)", "error"][first..].join(gap),
-    row: (x, z) => {
-      cells: List<Text> = if x < lost { ["{x}", z.to_fixed(3), ""] } else { ["{x}", "", "1"] }
-      cells[first..].join(gap)
-    },
-  )
-}
+const wrong_units =
+  "line 1: the heading has to give positions in mm and heights in µm, even with --um"
 
 test "a bad file is refused with its line" {
   run_as_written()
   expect is_refused(fine_job, "no such file")
   save_file("0,1\n1,x\n")
   expect is_refused(fine_job, "line 2: expected a height")
+}
+
+test "a file with two things wrong is refused for the one that's checked first" {
+  run_as_written()
+  (text, message) = each<(Str, Str)>(
+    ("x (mm),z (mm)\n0,1\n1,x", wrong_units),
+    ("# height in mm\n0,1\n1,x", "line 3: expected a height"),
+    ("# height in mm\n0,1", wrong_units),
+    ("x,z\n0,1", "a trace needs at least two samples"),
+    ("x,z\n0,1\n1,1\n2,1\n3,1\n5,1\n6,1", "line 6: the positions aren't evenly spaced"),
+  )
+  save_file(text)
+  expect is_refused(fine_job, message)
+}
+
+test "positions that are rounded too coarsely are uneven, but their heights load alone" {
+  run_as_written()
+  save_part(x => wave(x, 0.1, 3.0), count: 4481, step: 1250, row: (x, z) => {
+    "{x.to_fixed(3)},{z.to_fixed(7)}"
+  })
+
+  expect is_refused(fine_job, "the positions aren't evenly spaced")
+  save_part(x => wave(x, 0.1, 3.0), "z (um)", count: 4481, step: 1250, row: height_alone)
+  shown = screen_of("{fine_job} --step 1.25")
+  expect has_finish(shown, "TOO ROUGH", 1.910)
+  expect line_of(shown, "Samples").starts_with("6 × 640 used of 4481")
 }
 
 test "a rough shaft that's written in mm gets no verdict" {
@@ -117,6 +133,42 @@ test "µm may be the heights' alone, or the whole file's if it has only heights"
   })
 
   expect has_finish(screen_of(fine_job + flag), "TOO ROUGH", 3.186)
+}
+
+test "a heading's comma divides its columns, but a comment's doesn't" {
+  run_as_written()
+  save_part(x => wave(x, 0.1, 3.0), top: "x, z in um")
+  expect has_finish(screen_of(fine_job), "TOO ROUGH", 1.911)
+  save_part(x => wave(x, 0.1, 3.0), top: "# x, z in um")
+  expect is_refused(fine_job + each("", " --um"), wrong_units)
+}
+
+test "a comment's refusal names line 1 whichever comment it was, and a heading cures it" {
+  run_as_written()
+  comments = "# shaft 7\n# cutoff in mm\n# z in um"
+  save_part(x => wave(x, 0.1, 3.0), top: "{comments}\nx (mm),z (um)")
+  expect has_finish(screen_of(fine_job), "TOO ROUGH", 1.911)
+  save_part(x => wave(x, 0.1, 3.0), top: comments)
+  expect is_refused(fine_job + each("", " --um"), wrong_units)
+}
+
+test "a heading may be in Latin-1" {
+  run_as_written()
+  save_part(x => wave(x, 0.1, 3.0), top: "Weg [mm];Höhe [µm]".char_list().map(c => u8(Int(c))))
+  expect has_finish(screen_of(fine_job), "TOO ROUGH", 1.911)
+}
+
+// Saves a part with a column for errors. From `lost` mm on, it has an error and no height.
+fn save_part_with_errors(gap: Str, has_positions: Bool, lost: F64) {
+  first = if has_positions { 0 } else { 1 }
+  save_part(
+    x => wave(x, 0.1, 3.0),
+    ["x (mm)", "z (um)", "error"][first..].join(gap),
+    row: (x, z) => {
+      cells: List<Text> = if x < lost { ["{x}", z.to_fixed(3), ""] } else { ["{x}", "", "1"] }
+      cells[first..].join(gap)
+    },
+  )
 }
 
 test "a missing height isn't taken from the next column" {

@@ -1,6 +1,7 @@
 // The Scratch line, with and without --scratch.
 import math
 import ./main { fine_job, save_part, screen_of }
+import ./screens { line_of }
 import ./surfaces { groove, wave }
 
 with main
@@ -44,4 +45,14 @@ test "s visits just the scratches that are deeper than --scratch" {
   save_scratched_part()
   shown = screen_of("{fine_job} --scratch 4", "s".repeat(presses))
   expect shown.contains("B at {place}0 mm") and shown.contains("{(presses - 1) % 7 + 1} of 7")
+}
+
+test "a trace that's NOT MEASURED has no marks or scratches, even with --scratch" {
+  run_as_written()
+  save_part(x => wave(x, 0.1, 1.0) + groove(x, 0.7, 0.001, 10.0), count: 1500)
+  command = "{fine_job} --scratch 5"
+  shown = screen_of(command)
+  expect line_of(shown, "Finish").starts_with("NOT MEASURED")
+  expect ["Marks", "Scratch", "▲"].all(word => not shown.contains(word))
+  expect screen_of(command, "s") == shown
 }

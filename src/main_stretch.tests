@@ -71,6 +71,14 @@ test "a stretch says that it leaves out the ends" {
   expect shown.contains("WITHIN LIMIT  Ra 0.854 µm")
 }
 
+test "a narrow terminal cuts the Stretch line between words" {
+  run_as_written()
+  (Terminal.columns, Terminal.rows) = (45, 30)
+  save_torn_part([1.5, 3.3])
+  shown = screen_of(torn_job, "ss sr")
+  expect shown.contains("\nStretch  1.5000 to 3.3000 mm  Ra 1.906 µm\nScratch ")
+}
+
 test "two cursors on one sample have no stretch to measure" {
   run_as_written()
   save_torn_part()

@@ -137,6 +137,28 @@ test "chatter that's too wide for the first cutoff isn't passed, unless that's t
   expect shown.contains("too short for these marks") == (keys == "")
 }
 
+test "chatter that's just over a cutoff long passes with no caution, and fails at the next" {
+  run_as_written()
+  save_part(x => wave(x, 0.81, 4.0), count: 15_001)
+  (first, next) = (screen_of(part_job), screen_of(part_job, "c"))
+  expect has_finish(first, "WITHIN LIMIT", 1.225) and not first.contains("Caution")
+  expect line_of(first, "Marks") == "no regular spacing"
+  expect has_finish(next, "TOO ROUGH", 2.548) and line_of(next, "Marks").starts_with("NOT THE FEED")
+}
+
+test "the cautions are above the verdict, the most serious first" {
+  run_as_written()
+  save_part(x => wave(x, 0.5, 3.0), count: 2001, step: 2000)
+  shown = screen_of("part.csv --feed 0.005 --limit 3.2")
+  expect has_finish(shown, "NO VERDICT", 1.580) and shown.count("Caution") == 3
+  expect line_of(shown, "Finish").ends_with("a longer cutoff is needed")
+  expect shown.contains(
+    "Caution  The cutoff is too short for these marks, so Ra may read low.\n"
+      + "Caution  The samples are too far apart to show marks at this feed.\n"
+      + "Caution  Ra rests on only 4 of the usual 5 sampling lengths.\nFinish "
+  )
+}
+
 test "the drawing's own cutoff can pass a part, but a shorter one can't" {
   run_as_written()
   (keys, verdict, ra) = each(("", "WITHIN LIMIT", 1.259), ("cccc", "NO VERDICT", 0.191))
