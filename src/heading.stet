@@ -1,46 +1,12 @@
 // Checks the units in a trace file's heading. Heights in mm that were read as µm would pass any
 // limit, so µm has to be named, and where a heading might name other units, it's refused.
-
-type Unit = millimeter | micron | other
-
-// These letters are a unit wherever they are in a word. The first that's found counts.
-const stems: List<(Unit, Text)> = [
-  (:other, "inch microin thous centim decimet nano pico ngstr millimicro zoll"),
-  (:millimeter, "millim milim milím"),
-  (:micron, "micron microm mikrom"),
-]
-
-// These are a unit at the start or the end of a word.
-const symbols: List<(Unit, Text)> = [(:millimeter, "mm"), (:other, "cm nm")]
-
-// These are also parts of ordinary words, such as "datum" and "diameter". So they're a unit only
-// alone, or beside the name of a column.
-const whole_words: List<(Unit, Text)> = [
-  (:micron, "um"),
-  (:other, "m dm km pm meter meters metre metres in ins uin mil mils thou ft foot feet å Å"),
-]
-
-const column_names = "pos dist length height depth profile roughness value"
+import ./vocabulary {
+  Unit, could_label_positions, has_any, has_role, names_heights, names_only_positions,
+  names_positions, names_setting, names_whole_file, run_together_words, unit_of, without_axis,
+}
 
 // A power of ten would scale the numbers, as in "z (0.1 um)".
 const scales = "10 0. 1e"
-
-// What a unit can belong to. "heights" is read as "height s", so the "s" is among the fillers.
-const height_names = "z y h height depth profile roughness value amplitude deviation elevation"
-const setting_names = "tip step spacing interval pitch feed cutoff limit tolerance resolution ra rz"
-const position_names = "x pos dist travel traverse lateral horizontal weg"
-
-const whole_file_names =
-  "all both everything file unit units einheit data value numbers columns xz "
-    + "coordinates dimensions measurements"
-
-const fillers = "s in is are all unit units"
-
-// These can go with a name for the positions without naming anything else.
-const qualifiers = "the axis column columns coordinate coordinates value along scan shaft stylus"
-
-// Unlike "profile", these would hardly be in a title, so an mm near them may be the heights'.
-const vertical_names = "z y h height depth vertical höhe hoehe tiefe"
 
 const between_columns = ascii_set(",;\t")
 const digits = ascii_set("0123456789")
@@ -165,7 +131,7 @@ fn has_doubtful_millimeters(comment: Str) -> Bool {
 
     // A height with no unit of its own may share this one, as in "z, x in mm".
     is_shared = phrases[max(i - 1, 0)..min(i + 2, phrases.size)].any(
-      near => near.unit is none and has_any(near.words, vertical_names)
+      near => near.unit is none and has_any(near.words, [:vertical])
     )
     is_for_positions =
       names_only_positions(phrase.words) or (has_labels and could_label_positions(phrase.words))
@@ -189,8 +155,8 @@ fn gives_microns_to_positions(line: Str) -> Bool {
 
     // In "x,z (um)" the unit is the second column's, but in "x,z (all um)" it's shared. So it is in
     // the comment "# x, z in um", which is a sentence.
-    reaches_back = has_any(words, "and und all each unit units")
-      or (line.starts_with("#") and has_any(words, "is are"))
+    reaches_back =
+      has_any(words, [:shares_unit]) or (line.starts_with("#") and has_any(words, [:verb]))
     is_theirs = if names_positions(words) {
       reaches_back or not (names_heights(words) or has_microns_in_second_column(line))
     } else if phrases[..i].any(other => other.unit is none and names_only_positions(other.words)) {
@@ -199,7 +165,9 @@ fn gives_microns_to_positions(line: Str) -> Bool {
       names_whole_file(words) and not names_heights(loose) and not names_setting(loose)
     }
 
-    if is_theirs or has_any(words, "both") or has_any(loose, "both") { return true }
+    if is_theirs or has_any(words, [:both_columns]) or has_any(loose, [:both_columns]) {
+      return true
+    }
   }
 
   false
@@ -209,26 +177,6 @@ fn has_microns_in_second_column(line: Str) -> Bool {
   not line.starts_with("#")
     and line.split_in(between_columns) is [_, second, ..]
     and units_in(second) == [:micron]
-}
-
-fn names_positions(words: [Text]) -> Bool {
-  has_any(words, "{position_names} length") and words is not ["z" | "vertical", "pos" | "dist", ..]
-}
-
-fn names_heights(words: [Text]) -> Bool {
-  has_any(words.filter(word => word != "value"), "{height_names} {vertical_names}")
-}
-
-fn names_whole_file(words: [Text]) -> Bool {
-  has_only(words, fillers) or (has_any(words, whole_file_names) and not names_heights(words))
-}
-
-fn names_only_positions(words: [Text]) -> Bool {
-  has_any(words, position_names) and has_only(words, "{position_names} {qualifiers} {fillers}")
-}
-
-fn could_label_positions(words: [Text]) -> Bool {
-  not has_any(words, "and {height_names} {vertical_names} {setting_names} {whole_file_names}")
 }
 
 // Returns whether this heading or comment gives µm as the heights' own unit. It's not enough to
@@ -247,7 +195,7 @@ pub fn names_microns_for_heights(line: Str, has_positions: Bool) -> Bool {
 
 fn telling_words(column: Str) -> List<Text> {
   column.split_in(between_words)
-    .filter(word => not word.is_empty() and not fillers.words().has(word))
+    .filter(word => not word.is_empty() and not has_role(word, [:filler]))
     .map(word => "{word}")
 }
 
@@ -263,7 +211,7 @@ fn has_microns_after_height(columns: [List<Text>]) -> Bool {
         return true
       }
 
-      is_after_height = height_names.words().has(word)
+      is_after_height = has_role(word, [:states_unit])
     }
   }
 
@@ -288,12 +236,6 @@ fn has_microns_in_column(columns: [List<Text>], has_positions: Bool) -> Bool {
   not names_setting(own[..at])
 }
 
-fn names_setting(words: [Text]) -> Bool { has_any(words, setting_names) }
-
-fn has_any(words: [Text], names: Str) -> Bool { words.any(word => names.words().has(word)) }
-
-fn has_only(words: [Text], names: Str) -> Bool { words.all(word => names.words().has(word)) }
-
 // Returns the heading in lower case, with blanks between the parts of "LateralUm" or "heightum".
 fn simplified(heading: Str) -> Text {
   var spaced = "", is_after_lower = false
@@ -310,7 +252,7 @@ fn simplified(heading: Str) -> Text {
   }
 
   spaced = spaced.replace("position", "pos").replace("distance", "dist")
-  for name in column_names.words() { spaced = spaced.replace(name, " {name} ") }
+  for name in run_together_words { spaced = spaced.replace(name, " {name} ") }
 
   // A height is often called z(x).
   spaced.replace("(x)", "")
@@ -330,24 +272,6 @@ fn units_by_word(column: Str) -> List<Unit?> {
       and without_axis(words[i + 1]) == words[i + 1]
     if is_preposition { none } else { unit_of(words[i]) }
   })
-}
-
-fn unit_of(word: Str) -> Unit? {
-  look_up(stems, stem => word.contains(stem))
-    else look_up(symbols, symbol => word.starts_with(symbol) or word.ends_with(symbol))
-    else look_up(whole_words, whole => without_axis(word) == whole)
-}
-
-fn look_up(spellings: [(Unit, Text)], is_found: fn(Str) -> Bool) -> Unit? {
-  (try spellings.first_where(((_, words)) => words.words().any(word => is_found(word)))).0
-}
-
-fn without_axis(word: Str) -> Str {
-  if word.bytes.first() is some('x' | 'y' | 'z' | 'h') {
-    word[1..]
-  } else {
-    word.trim_suffix("x").trim_suffix("z")
-  }
 }
 
 // Whatever is in brackets, after a slash or in another alphabet might be a unit that isn't listed.
