@@ -1,3 +1,4 @@
+import ./caption { is_comment }
 import ./stylus
 
 // The ways that a column's name and its unit are put together.
@@ -292,8 +293,6 @@ const doubtful: List<Text> = [
   "# Xum",
   "# um, not sure",
 ]
-
-fn is_comment(line: Str) -> Bool { line.starts_with("#") }
 
 test "a file loads just when the last line above its samples names µm for the heights" {
   (last, gap) = (each(stating + silent), each("", "\n", "\n \t\n"))

@@ -1,5 +1,7 @@
 // Reads a stylus trace from text.
+import ./caption { is_comment }
 import ./heading { are_comments_usable, has_usable_units, names_microns_for_heights }
+import ./sheet { Row, Sheet }
 import ./units { Nanometers, nearest }
 
 // No stylus travels a meter up or down, or a kilometer along.
@@ -35,28 +37,19 @@ pub data BadTrace { problem: Problem, line: Int? = none }
 
 data Sample { line: Int, position: F64, height: Height }
 
-const separators = ascii_set(",; \t")
-const punctuation = ascii_set(",;")
-const quotes = ascii_set("\"'")
-
 // Each line has a position in mm and a height in µm, or just the height if `step` is given.
 // `is_in_microns` says that the user has stated the heights' unit, so the file needn't.
 pub fn parse(text: Str, step: Step?, is_in_microns: Bool = false) -> Trace {
   // The heights' unit is never assumed.
   claim if succeeds { is_in_microns or names_microns_for_heights returned true }
 
-  has_positions = step is none
-  (last_line_above, samples) = read_samples(text, has_positions)
-  if samples.size < 2 { fail BadTrace { problem: :too_few } }
-  if step is some(given)
-      and given * F64(samples.size - 1) > max_position_millimeters * units.per_millimeter {
-    fail BadTrace { problem: :out_of_range }
-  }
-
-  spacing = step else even_step(samples)
-  if not is_in_microns and not names_microns_for_heights(last_line_above, has_positions) {
-    fail BadTrace { problem: :unstated_units }
-  }
+  // If several things are wrong with a file, this order decides which one is reported.
+  (file, has_positions) = (Sheet.new(text), step is none)
+  check_heading(file, has_positions)
+  samples = read_samples(file, has_positions)
+  check_comments(file, has_positions)
+  spacing = step_between(samples, step)
+  if not is_in_microns { check_unit_is_stated(file, has_positions) }
 
   Trace {
     origin: nearest(samples[0].position),
@@ -65,79 +58,44 @@ pub fn parse(text: Str, step: Step?, is_in_microns: Bool = false) -> Trace {
   }
 }
 
-// Also returns the last heading or comment above the samples, which is empty if there's none.
-fn read_samples(text: Str, has_positions: Bool) -> (Str, List<Sample>) {
-  var samples = List<Sample>(), comments = List<Str>(), titles: Str? = none, last_above: Str = ""
-  lines = text.trim_prefix("\u{feff}").lines()
-  is_indented = is_indented_by_tabs(lines)
-  for index, content in lines {
-    if content.is_blank() { continue }
-    if content.trim().starts_with("#") {
-      if samples.is_empty() {
-        comments.push(content.trim())
-        last_above = content.trim()
-      }
-
-      continue
-    }
-
-    line = index + 1
-    fields = content.split_in(separators).filter(field => not field.is_empty())
-    if samples.is_empty() and titles is none and is_heading(fields) {
-      if not has_usable_units(content, has_positions) {
-        fail BadTrace { problem: :wrong_units, line }
-      }
-
-      titles = content
-      last_above = content
-    } else {
-      if has_empty_cell(content, is_indented) { fail BadTrace { problem: :empty_cell, line } }
-
-      samples.push(read_sample(fields, line, has_positions))
-    }
+fn check_heading(file: Sheet, has_positions: Bool) {
+  if file.heading is some(heading) and not has_usable_units(heading.text, has_positions) {
+    fail BadTrace { problem: :wrong_units, line: heading.number }
   }
+}
 
-  if not are_comments_usable(comments, titles, has_positions) {
+// The comments are judged together, and two may be wrong only side by side. So the refusal names
+// line 1, for the top of the file, and not the comment that caused it.
+fn check_comments(file: Sheet, has_positions: Bool) {
+  if not are_comments_usable(file.comments, file.heading?.text, has_positions) {
     fail BadTrace { problem: :wrong_units, line: 1 }
   }
-
-  (last_above, samples)
 }
 
-// A tab at the start of a line is only an indent if all the samples have one, and so does any other
-// line that has tabs in it.
-fn is_indented_by_tabs(lines: [Str]) -> Bool {
-  lines.all(
-    line => line.starts_with("\t") or not (line.has('\t') or starts_like_number(line.trim()))
-  )
+fn check_unit_is_stated(file: Sheet, has_positions: Bool) {
+  if not names_microns_for_heights(file.last_caption(), has_positions) {
+    fail BadTrace { problem: :unstated_units }
+  }
 }
 
-// Returns whether a filled cell comes after an empty one, and so would be read in its place.
-fn has_empty_cell(line: Str, is_indented: Bool) -> Bool {
-  filled = line.trim_end_chars(separators)
-  if filled.is_empty() { return false }
+fn read_samples(file: Sheet, has_positions: Bool) -> List<Sample> {
+  var samples = List<Sample>()
+  is_indented = file.is_indented()
+  for index in file.first_sample..file.lines.size {
+    text = file.lines[index]
+    if text.is_blank() or is_comment(text) { continue }
 
-  // Among commas or semicolons, a single tab is only padding.
-  cells = filled.split_in(punctuation)
-  tabbed = if is_indented or cells.size > 1 { filled.trim_prefix("\t") } else { filled }
-  cells.any(cell => cell.is_blank()) or tabbed.split('\t').any(cell => cell.is_blank())
+    samples.push(read_sample(Row.new(text, is_indented), index + 1, has_positions))
+  }
+
+  samples
 }
 
-fn is_heading(fields: [Str]) -> Bool {
-  not fields.any(field => starts_like_number(field) or is_number(field.trim_chars(quotes)))
-}
+fn read_sample(row: Row, line: Int, has_positions: Bool) -> Sample {
+  if row.has_empty_cell { fail BadTrace { problem: :empty_cell, line } }
 
-fn is_number(field: Str) -> Bool {
-  (field.to_float() else field.bytes.to_inf_or_nan()) is not none
-}
-
-fn starts_like_number(field: Str) -> Bool {
-  field.bytes.first() is some('0'..='9' | '+' | '-' | '.')
-    or field.bytes.to_inf_or_nan() is not none
-}
-
-fn read_sample(fields: [Str], line: Int, has_positions: Bool) -> Sample {
-  numbers = fields.map(field => field.to_float() else fail BadTrace { problem: :not_numbers, line })
+  numbers =
+    row.fields.map(field => field.to_float() else fail BadTrace { problem: :not_numbers, line })
   (position, height) = match numbers {
     [x, z] if has_positions => (x, z)
     [_, _] => fail BadTrace { problem: :extra_step, line }
@@ -155,6 +113,18 @@ fn read_sample(fields: [Str], line: Int, has_positions: Bool) -> Sample {
     position: position * units.per_millimeter,
     height: nearest(height * units.per_micron),
   }
+}
+
+// Returns the step that was given, or else the one between the samples' positions.
+fn step_between(samples: [Sample], given: Step?) -> Step {
+  if samples.size < 2 { fail BadTrace { problem: :too_few } }
+
+  step = given else return even_step(samples)
+  if step * F64(samples.size - 1) > max_position_millimeters * units.per_millimeter {
+    fail BadTrace { problem: :out_of_range }
+  }
+
+  step
 }
 
 // Positions are rounded when they're written, so each may be up to half a step from its place.

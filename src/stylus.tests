@@ -87,6 +87,11 @@ test "a tab at the start of a line ends an empty cell, even if every height is m
   expect refusal("{each("z\terror", "# z\terror", "0")}\n\t1\n\t1", 500.0).1 == 2
 }
 
+test "a cell that holds only a blank of another kind is empty too" {
+  (gap, blank) = (each(",", "\t"), each("\u{a0}", "\r"))
+  expect refusal("0{gap}1\n1{gap}{blank}{gap}2") == (:empty_cell, 2)
+}
+
 test "blanks that indent the lines or pad the cells aren't empty cells" {
   text = each("  0   1\n  1   2", "x z\n\t0\t1\n\t1\t2", "0,1\n\t1,2", "0,\t1\n1\t;\t2\t\t")
   expect parse_microns(text, none).heights == [1000, 2000]
