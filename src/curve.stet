@@ -1,7 +1,7 @@
 // Draws a list of heights as a line of Braille dots.
 import extra/tui { Frame, Style }
 import ./magnification { Magnification, dots_per_column, dots_per_row }
-import ./roughness { extremes }
+import ./statistics { extremes }
 import ./units { Nanometers, nearest }
 import ./viewport { Window }
 

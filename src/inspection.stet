@@ -1,9 +1,10 @@
 // Everything that's measured from a trace. Nothing here knows how the trace is shown.
 import ./bands { Band, Bands }
 import ./marks
-import ./roughness { Measurement, is_range_of, peak_to_valley }
+import ./roughness { Measurement }
 import ./sampling { Cutoff, Layout }
 import ./scratches { Scratch }
+import ./statistics { is_range_of, peak_to_valley }
 import ./stylus { Trace }
 import ./units { DialMillimeters, Microns, Millimeters, Nanometers, nearest }
 

@@ -2,8 +2,8 @@
 import math { tau }
 import ./bands { Bands }
 import ./fourier
-import ./roughness { extremes, median, usual_extremes }
 import ./sampling { Layout }
+import ./statistics { extremes, median, usual_extremes }
 import ./units { Nanometers, nearest }
 
 // A pattern has to repeat this often in the measured lengths, with this many samples in each

@@ -1,8 +1,8 @@
 // Finds scratches, which are valleys deeper than the user asked, or else far deeper than the
 // surface's usual ones.
 import ./bands { Bands }
-import ./roughness { median, usual_extremes }
 import ./sampling { Layout }
+import ./statistics { median, usual_extremes }
 import ./units { Nanometers }
 
 const times_usual_depth = 2

@@ -2,7 +2,7 @@
 import ./bands { Band }
 import ./inspection { Inspection }
 import ./magnification { Magnification, dots_per_column, dots_per_row }
-import ./roughness { extremes, peak_to_valley }
+import ./statistics { extremes, peak_to_valley }
 import ./stylus { Trace }
 import ./units { nearest }
 
