@@ -5,6 +5,7 @@ import ./roughness { Measurement }
 import ./sampling { Cutoff, Layout }
 import ./scratches { Scratch }
 import ./statistics { is_range_of, peak_to_valley }
+import ./stops
 import ./stylus { Trace }
 import ./units { DialMillimeters, Microns, Millimeters, Nanometers, nearest }
 
@@ -167,10 +168,10 @@ fn measure_at(cutoff: Cutoff, trace: Trace, job: Job) -> Measurement {
 }
 
 fn find_pattern(separated: Bands, layout: Layout, step: F64, job: Job) -> Pattern? {
-  found = try marks.find(separated, layout)
-  spacing = nearest(found.period * step)
+  period = try marks.find_period(separated, layout)
+  spacing = nearest(period * step)
   is_from_feed = marks.matches_feed(spacing, job.feed.units, job.tolerance.units)
-  Pattern { spacing, period: found.period, is_from_feed, stops: found.stops }
+  Pattern { spacing, period, is_from_feed, stops: stops.place(separated.roughness, layout, period) }
 }
 
 pub fn Inspection.used_roughness(self) -> [Nanometers] {

@@ -29,20 +29,16 @@ const multiple_tolerance = 0.05
 // A peak with under this share of the strongest wave's amplitude isn't a sign of wider marks.
 const evidence_share = 0.5
 
-// `period` is in samples. `stops` has the same point of each mark, from left to right.
-pub data Marks { period: F64, stops: List<Size> }
-
-// Returns none if nothing repeats, as on a ground surface.
-pub fn find(bands: Bands, layout: Layout) -> Marks? {
+// Returns the spacing in samples, or none if nothing repeats, as on a ground surface.
+pub fn find_period(bands: Bands, layout: Layout) -> F64? {
   require layout.lengths >= 1
 
   used = bands.roughness[layout.head..layout.used_end()]
   values = without_outliers(used, layout.per_length)
 
   // A patch of marks on a smooth part looks like damage, so everything is searched first.
-  period = try (regular_period(values, bands, layout)
-    else regular_period(without_damage(values, used, layout.per_length), bands, layout))
-  Marks { period, stops: stops(bands.roughness, layout.head, layout.reliable_end(), period) }
+  regular_period(values, bands, layout)
+    else regular_period(without_damage(values, used, layout.per_length), bands, layout)
 }
 
 fn regular_period(values: [F64], bands: Bands, layout: Layout) -> F64? {
@@ -212,35 +208,6 @@ fn regularity(values: [F64], period: F64) -> F64 {
 
 // A random surface can look regular for a few repeats, so fewer repeats need to be more alike.
 fn needed_regularity(repeats: F64) -> F64 { max(1.6 / repeats.sqrt(), 0.35) }
-
-// The land between two grooves is flat, so its highest point could be anywhere. This takes the
-// marks' floors in place of their crests, if those are far more evenly spaced.
-fn stops(heights: [Nanometers], first: Size, end: Size, period: F64) -> List<Size> {
-  tops = crests(heights, first, end, period)
-  floors = crests(heights.map(height => -height), first, end, period)
-  if 2.0 * unevenness(floors, period) < unevenness(tops, period) { floors } else { tops }
-}
-
-// Returns how far the gaps between these samples are from the period, in total.
-fn unevenness(samples: [Size], period: F64) -> F64 {
-  math.sum(List.filled_by(samples.size - 1, i => (F64(samples[i + 1] - samples[i]) - period).abs()))
-}
-
-// Each crest is looked for about a period after the last one, so this follows marks that drift.
-fn crests(heights: [Nanometers], first: Size, end: Size, period: F64) -> List<Size> {
-  claim every crest in result { first <= crest < end }
-
-  width = nearest(period)
-  var found = List<Size>(), start = first
-  while start + width <= end {
-    highest =
-      heights[start..start + width].find_max_by(height => height) else panic("a mark has samples")
-    found.push(start + highest)
-    start += highest + width / 2
-  }
-
-  found
-}
 
 // `tolerance` is in thousandths of the feed.
 pub fn matches_feed(spacing: Nanometers, feed: Nanometers, tolerance: Int) -> Bool {

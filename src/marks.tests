@@ -3,12 +3,12 @@ import ./bands as separation
 import ./stylus { Height }
 import ./surfaces { Damage, added, drawn_part, groove, ground, scallop, surface, wave }
 
-fn marks_in(heights: [Height]) -> Marks? {
-  find(separation.separate(heights, 800), Layout.new(heights.size, 800))
+fn period_in(heights: [Height]) -> F64? {
+  find_period(separation.separate(heights, 800), Layout.new(heights.size, 800))
 }
 
 fn has_period(heights: [Height], period: F64) -> Bool {
-  marks_in(heights) is some(marks) and marks.period.is_near(period, period / 200.0)
+  period_in(heights) is some(found) and found.is_near(period, period / 200.0)
 }
 
 test "turned marks are measured to half a percent, through noise, waviness and tilt" {
@@ -41,11 +41,11 @@ test "marks that are nearly a cutoff apart aren't taken for twice as many" {
 
 test "marks that are more than a cutoff apart aren't reported as one of their harmonics" {
   (kind, period) = (each(0..5), each(860.0, 1250.0, 1520.0, 2200.0))
-  expect marks_in(surface(12_000, x => angular(kind, x, period))) is none
+  expect period_in(surface(12_000, x => angular(kind, x, period))) is none
 }
 
 test "a wave that's just over a cutoff long isn't reported as a shorter one" {
-  expect marks_in(surface(60_000, x => wave(x + 37.0, 803.4, 4000.0))) is none
+  expect period_in(surface(60_000, x => wave(x + 37.0, 803.4, 4000.0))) is none
 }
 
 test "waviness or scratches at a multiple of the spacing don't change it" {
@@ -80,7 +80,7 @@ test "two patterns get the stronger one's spacing, or a multiple that the weaker
   // The weaker wave is anywhere up to four times as long, or at a larger whole multiple.
   ratio = if rng.below(4) > 0 { 1.3 + 2.7 * rng.float() } else { F64(4 + rng.below(6)) }
   heights = surface(5601, x => wave(x, period, 1000.0) + wave(x + phase, ratio * period, weaker))
-  times = (marks_in(heights) else panic("no marks")).period / period
+  times = (period_in(heights) else panic("no marks")) / period
   expect times.is_near(1.0, 0.005) or [2.0, 3.0].any(multiple => {
     ratio.is_near(multiple, 0.05 * multiple) and times.is_near(multiple, 0.05 * multiple)
   })
@@ -105,23 +105,23 @@ test "a wide gouge doesn't hide the marks" {
 
 test "whatever the marks and the damage, a spacing that's reported is the true one" {
   part = drawn_part(each(0..60), each(Damage.all))
-  marks = marks_in(part.heights) else return
-  expect marks.period.is_near(part.period, 0.02 * part.period)
+  period = period_in(part.heights) else return
+  expect period.is_near(part.period, 0.02 * part.period)
 }
 
 test "no one piece of damage hides marks that repeat sixteen times" {
   part = drawn_part(each(0..60), each(Damage.all))
-  expect part.period > 250.0 or marks_in(part.heights) is not none
+  expect part.period > 250.0 or period_in(part.heights) is not none
 }
 
 test "a ground surface has no marks" {
-  expect marks_in(ground(each(1600, 4800), each(0..50), each(2.0, 20.0, 200.0), 800.0)) is none
+  expect period_in(ground(each(1600, 4800), each(0..50), each(2.0, 20.0, 200.0), 800.0)) is none
 }
 
 test "tilt, waviness and one scratch aren't marks" {
-  expect marks_in(surface(4800, x => 0.013 * x)) is none
-  expect marks_in(surface(4800, x => wave(x, 2000.0, 20_000.0))) is none
-  expect marks_in(surface(4800, x => groove(x, 2000.0, 20.0, 9000.0))) is none
+  expect period_in(surface(4800, x => 0.013 * x)) is none
+  expect period_in(surface(4800, x => wave(x, 2000.0, 20_000.0))) is none
+  expect period_in(surface(4800, x => groove(x, 2000.0, 20.0, 9000.0))) is none
 }
 
 test "the spacing comes from the complete lengths alone" {
@@ -133,27 +133,9 @@ test "the spacing comes from the complete lengths alone" {
   flat = List.filled(3199, 0)
   bands = Bands { shape: flat, waviness: flat, roughness: heights }
   around = Bands { ..bands, roughness: flat[..400] + heights[400..2000] + flat[2000..] }
-  expect find(bands, Layout.new(3199, 800)) is some(marks)
-    and marks.period.is_near(100.0, 0.5)
-    and marks.period == find(around, Layout.new(3199, 800))?.period
-}
-
-test "each mark has its crest" {
-  marks = marks_in(surface(4800, x => scallop(x - 50.0, 200.0, 6000.0))) else panic("no marks")
-  expect marks.stops == List.filled_by(20, i => 450 + 200 * i)
-
-  // The marks in an incomplete length can be jumped to as well.
-  expect marks_in(surface(5400, x => scallop(x - 50.0, 200.0, 6000.0)))?.stops.last() == 4850
-}
-
-test "n marks along is n periods along, whatever their form" {
-  part = drawn_part(each(0..100), :undamaged)
-  marks = marks_in(part.heights) else panic("no marks")
-  for i, sample in marks.stops {
-    expect (F64(sample - marks.stops[0]) / part.period).is_near(F64(i), 0.2)
-  }
-
-  expect F64(marks.stops.size).is_near(F64(part.heights.size - 800) / part.period, 2.0)
+  expect find_period(bands, Layout.new(3199, 800)) is some(period)
+    and period.is_near(100.0, 0.5)
+    and period == find_period(around, Layout.new(3199, 800))
 }
 
 test "the tolerance includes its edges and nothing more" {
