@@ -1,7 +1,7 @@
 // Splits the roughness band into the feed marks, a wave and the rest.
 import math
 import ./inspection { Inspection }
-import ./marks { matches_feed }
+import ./repeats { Repeat, matches_feed }
 import ./sine { Sine }
 import ./units { Nanometers, nearest }
 
@@ -57,11 +57,8 @@ pub spec fn is_within_tolerance(spacing: Int, found: Inspection) -> Bool {
   1000 * max(spacing - feed, feed - spacing) <= feed * found.job.tolerance.units
 }
 
-// `period` is the spacing in samples.
-data Repeat { period: F64, spacing: Nanometers }
-
 fn repeat_of(wave: Sine, found: Inspection) -> Repeat {
-  Repeat { period: wave.period(), spacing: nearest(wave.period() * found.trace.step) }
+  Repeat.new(wave.period(), found.trace.step)
 }
 
 fn difference(a: [Nanometers], b: [Nanometers]) -> List<Nanometers> {
@@ -74,23 +71,21 @@ fn difference(a: [Nanometers], b: [Nanometers]) -> List<Nanometers> {
 fn feed_repeat(band: [Nanometers], found: Inspection) -> Repeat? {
   claim if result is some(repeat) { is_within_tolerance(repeat.spacing, found) }
 
-  if found.pattern is some(pattern) and pattern.is_from_feed {
-    return Repeat { period: pattern.period, spacing: pattern.spacing }
-  }
+  if found.pattern is some(pattern) and pattern.is_from_feed { return pattern.repeat }
 
   best = try sine.best_fit(band)
   strongest = repeat_of(best, found)
-  if best.is_wave_of(band) and strongest.spans_turns(1, found) { return strongest }
+  if best.is_wave_of(band) and spans_turns(strongest, 1, found) { return strongest }
 
   // Marks at twice the feed have a harmonic at the feed, which is what their sine would leave.
-  if strongest.spans_turns(2, found) { return none }
+  if spans_turns(strongest, 2, found) { return none }
 
   hidden = repeat_of(try sine.wave_of(difference(band, best.heights())), found)
-  if hidden.spans_turns(1, found) { hidden } else { none }
+  if spans_turns(hidden, 1, found) { hidden } else { none }
 }
 
-fn Repeat.spans_turns(self, turns: Int, found: Inspection) -> Bool {
-  matches_feed(@spacing, turns * found.job.feed.units, found.job.tolerance.units)
+fn spans_turns(repeat: Repeat, turns: Int, found: Inspection) -> Bool {
+  matches_feed(repeat.spacing, turns * found.job.feed.units, found.job.tolerance.units)
 }
 
 fn notable_wave(left: [Nanometers], band: [Nanometers]) -> Sine? {

@@ -1,12 +1,13 @@
 // Everything that's measured from a trace. Nothing here knows how the trace is shown.
 import ./bands { Band, Bands }
 import ./marks
+import ./repeats { Repeat, matches_feed }
 import ./roughness { Measurement }
 import ./sampling { Cutoff, Layout }
 import ./scratches { Scratch }
 import ./statistics { is_range_of, peak_to_valley }
 import ./stops
-import ./stylus { Trace }
+import ./stylus { Step, Trace }
 import ./units { DialMillimeters, Microns, Millimeters, Nanometers, nearest }
 
 pub type Feed = Millimeters where 0 < it <= 1000, "must be above 0, and at most 1000 mm"
@@ -28,8 +29,8 @@ pub data Job {
 
 pub fn Job.first_cutoff(self) -> Cutoff { @cutoff else Cutoff.for_feed(@feed.units) }
 
-// `period` is the spacing in samples, before it's rounded.
-pub data Pattern { spacing: Nanometers, period: F64, is_from_feed: Bool, stops: List<Size> }
+// The marks that were found. `stops` has the same point of each, from left to right.
+pub data Pattern { repeat: Repeat, is_from_feed: Bool, stops: List<Size> }
 
 pub type Inspection {
   pub readonly trace: Trace,
@@ -80,7 +81,7 @@ pub type Inspection {
   // Marks are put down to the feed just when their spacing is within tolerance of it.
   claim if @pattern is some(found) {
     found.is_from_feed
-      == (1000 * max(found.spacing - @job.feed.units, @job.feed.units - found.spacing)
+      == (1000 * max(found.repeat.spacing - @job.feed.units, @job.feed.units - found.repeat.spacing)
         <= @job.feed.units * @job.tolerance.units)
   }
 
@@ -119,7 +120,7 @@ fn inspect(take trace: Trace, job: Job, cutoff: Cutoff, earlier_failure: Cutoff?
   measurement = roughness.measure(separated.roughness, layout, job.limit.units)
   is_measured = measurement is :measured(_)
   pattern = if is_measured { find_pattern(separated, layout, trace.step, job) } else { none }
-  per_mark = pattern.map(repeating => nearest(F64(repeating.spacing) / trace.step))
+  per_mark = pattern.map(marked => nearest(F64(marked.repeat.spacing) / trace.step))
   found = if not is_measured {
     []
   } else if job.scratch is some(depth) {
@@ -167,11 +168,13 @@ fn measure_at(cutoff: Cutoff, trace: Trace, job: Job) -> Measurement {
   roughness.measure(separated.roughness, layout, job.limit.units)
 }
 
-fn find_pattern(separated: Bands, layout: Layout, step: F64, job: Job) -> Pattern? {
-  period = try marks.find_period(separated, layout)
-  spacing = nearest(period * step)
-  is_from_feed = marks.matches_feed(spacing, job.feed.units, job.tolerance.units)
-  Pattern { spacing, period, is_from_feed, stops: stops.place(separated.roughness, layout, period) }
+fn find_pattern(separated: Bands, layout: Layout, step: Step, job: Job) -> Pattern? {
+  repeat = Repeat.new(try marks.find_period(separated, layout), step)
+  Pattern {
+    repeat,
+    is_from_feed: matches_feed(repeat.spacing, job.feed.units, job.tolerance.units),
+    stops: stops.place(separated.roughness, layout, repeat.period),
+  }
 }
 
 pub fn Inspection.used_roughness(self) -> [Nanometers] {
@@ -202,7 +205,7 @@ pub fn Inspection.cautions(self) -> List<Caution> {
   Caution.all.filter(caution => match caution {
     :short_cutoff => @job.feed.units > @cutoff.max_feed
     :wide_marks =>
-      @pattern is some(found) and not found.is_from_feed and found.spacing > @cutoff.max_feed
+      @pattern is some(found) and not found.is_from_feed and found.repeat.spacing > @cutoff.max_feed
     :coarse_for_feed => @job.feed.units < @trace.distance(marks.min_samples_per_mark)
     :few_lengths => @layout.lengths < standard_lengths
   })

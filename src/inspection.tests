@@ -14,7 +14,7 @@ test "the returned shaft is too rough, because of its feed, and has two scratche
     and (found.ra - 2104).abs() < 80
   expect shaft.pattern is some(pattern)
     and pattern.is_from_feed
-    and (pattern.spacing - 200_000).abs() < 200
+    and (pattern.repeat.spacing - 200_000).abs() < 200
   expect shaft.scratches.map(scratch => scratch.sample) == [1730, 4145]
   expect shaft.cautions() == []
 }
@@ -23,7 +23,7 @@ test "the feed doesn't sway the spacing, and another feed isn't blamed" {
   shaft = Inspection.new(demo.shaft(), plain_job(each(0.1, 0.19, 0.212, 0.4)), :usual)
   expect shaft.pattern is some(pattern)
     and not pattern.is_from_feed
-    and (pattern.spacing - 200_000).abs() < 200
+    and (pattern.repeat.spacing - 200_000).abs() < 200
 }
 
 test "a scratch doesn't get twice the true feed blamed" {
@@ -49,7 +49,7 @@ test "regular marks are never scratches, at any spacing that's reported" {
 test "spacing is in real lengths, whatever the step" {
   trace = Trace { ..trace_of(20_000, x => wave(x, 500.0, 900.0)), step: 254.0 }
   expect Inspection.new(trace, plain_job(0.127), :usual).pattern is some(pattern)
-    and (pattern.spacing - 127_000).abs() < 100
+    and (pattern.repeat.spacing - 127_000).abs() < 100
 }
 
 test "at every cutoff, half of a wave that's one cutoff long counts toward Ra" {

@@ -1,4 +1,4 @@
-// Finds the dominant spacing of the marks, and decides whether the tool's advance explains it.
+// Finds the dominant spacing of the marks.
 import math { tau }
 import ./bands { Bands }
 import ./fourier
@@ -208,23 +208,3 @@ fn regularity(values: [F64], period: F64) -> F64 {
 
 // A random surface can look regular for a few repeats, so fewer repeats need to be more alike.
 fn needed_regularity(repeats: F64) -> F64 { max(1.6 / repeats.sqrt(), 0.35) }
-
-// `tolerance` is in thousandths of the feed.
-pub fn matches_feed(spacing: Nanometers, feed: Nanometers, tolerance: Int) -> Bool {
-  require feed > 0
-
-  claim result == (feed * (1000 - tolerance) <= 1000 * spacing <= feed * (1000 + tolerance))
-
-  1000 * (spacing - feed).abs() <= feed * tolerance
-}
-
-// Returns how far the spacing is from the feed, to the nearest thousandth of the feed.
-pub fn shown_mismatch(spacing: Nanometers, feed: Nanometers, tolerance: Int) -> Int {
-  require feed > 0
-
-  // But the figure on the screen is over the tolerance just when the spacing is.
-  claim (result <= tolerance) == matches_feed(spacing, feed, tolerance)
-
-  rounded = (1000 * (spacing - feed).abs() + feed / 2) / feed
-  if matches_feed(spacing, feed, tolerance) { rounded } else { max(rounded, tolerance + 1) }
-}

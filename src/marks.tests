@@ -137,8 +137,3 @@ test "the spacing comes from the complete lengths alone" {
     and period.is_near(100.0, 0.5)
     and period == find_period(around, Layout.new(3199, 800))
 }
-
-test "the tolerance includes its edges and nothing more" {
-  expect matches_feed(each(190_000, 200_000, 210_000), 200_000, 50)
-  expect not matches_feed(each(189_999, 210_001, 100_000, 400_000), 200_000, 50)
-}

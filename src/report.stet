@@ -5,7 +5,7 @@ import ./bands { Band }
 import ./cursors { Cursors }
 import ./diagnosis { Cause, Diagnosis }
 import ./inspection { Caution, Doubt, Inspection, Job, Percent }
-import ./marks
+import ./repeats
 import ./roughness { Stretch }
 import ./sampling { Cutoff }
 import ./scratches { Scratch }
@@ -219,7 +219,7 @@ pub fn marks_line(found: Inspection) -> Line? {
 
   pattern = found.pattern else return line("Marks", "no regular spacing")
   off = Percent.units(
-    marks.shown_mismatch(pattern.spacing, found.job.feed.units, found.job.tolerance.units)
+    repeats.shown_mismatch(pattern.repeat.spacing, found.job.feed.units, found.job.tolerance.units)
   )
   allowed = found.job.tolerance.text().without_trailing_zeros()
   (word, style) = if pattern.is_from_feed {
@@ -232,7 +232,7 @@ pub fn marks_line(found: Inspection) -> Line? {
     "Marks",
     word,
     style,
-    "  every {millimeters(pattern.spacing)}, {off}% off the feed ({allowed}% allowed)",
+    "  every {millimeters(pattern.repeat.spacing)}, {off}% off the feed ({allowed}% allowed)",
   )
 }
 

@@ -57,7 +57,7 @@ test "the marks' percentage is the nearest tenth that agrees with the words besi
   trace = Trace { ..trace_of(240, x => surfaces.wave(x, 10.0, 1000.0)), step: 20_000.0 }
   app = app_with(trace, job)
   pattern = app.inspection.pattern else panic("no marks")
-  exact = 1000.0 * (F64(pattern.spacing) / F64(feed) - 1.0).abs()
+  exact = 1000.0 * (F64(pattern.repeat.spacing) / F64(feed) - 1.0).abs()
   is_within = exact <= F64(tolerance)
   tenths = List.filled_by(100, i => i).filter(i => (i <= tolerance) == is_within)
   best = tenths.min_by(i => (F64(i) - exact).abs()) else panic("no figure agrees")
