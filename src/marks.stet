@@ -1,8 +1,9 @@
 // Finds the dominant spacing of the marks.
-import math { tau }
+import math
 import ./bands { Bands }
 import ./fourier
 import ./sampling { Layout }
+import ./spectrum { Peak, amplitude_at }
 import ./statistics { extremes, median, usual_extremes }
 import ./units { Nanometers, nearest }
 
@@ -10,9 +11,6 @@ import ./units { Nanometers, nearest }
 // repeat.
 const min_repeats = 5.0
 pub const min_samples_per_mark = 4
-
-// Rounding heights to nanometers leaves patterns of its own, which are fainter than this.
-const min_amplitude = 2.0
 
 // Narrow grooves have harmonics that are about as strong as the grooves' own frequency.
 const fundamental_share = 0.8
@@ -73,10 +71,8 @@ fn furthest(heights: [Nanometers]) -> Nanometers {
   max(-low, high)
 }
 
-data Wave { period: F64, amplitude: F64 }
-
 fn dominant_period(values: [F64], longest: F64) -> F64? {
-  peaks = spectral_peaks(values)
+  peaks = spectrum.peaks(values)
   waves = peaks.filter(wave => wave.period <= longest)
   strongest = try waves.max_by(wave => wave.amplitude)
   if peaks.any(wave => is_side_lobe(strongest, wave)) { return none }
@@ -92,17 +88,17 @@ fn dominant_period(values: [F64], longest: F64) -> F64? {
 }
 
 // A wave that's just too long to count leaves weaker peaks beside its own, which aren't waves.
-fn is_side_lobe(peak: Wave, of: Wave) -> Bool {
+fn is_side_lobe(peak: Peak, of: Peak) -> Bool {
   of.amplitude > peak.amplitude and of.period < 1.25 * peak.period
 }
 
-fn is_harmonic(wave: Wave, fundamental: Wave) -> Bool {
+fn is_harmonic(wave: Peak, fundamental: Peak) -> Bool {
   ratio = fundamental.period / wave.period
   ratio.is_near(ratio.round(), 0.05)
 }
 
 // Narrow grooves have many strong harmonics. Two waves with no others are two patterns.
-fn has_more_harmonics(fundamental: Wave, strongest: Wave, waves: [Wave]) -> Bool {
+fn has_more_harmonics(fundamental: Peak, strongest: Peak, waves: [Peak]) -> Bool {
   waves.count(
     wave => wave.amplitude >= evidence_share * strongest.amplitude
       and is_harmonic(wave, fundamental)
@@ -143,7 +139,7 @@ fn whole_period(values: [F64], bands: Bands, layout: Layout, period: F64) -> F64
 }
 
 fn has_wave_at(period: F64, values: [F64], least_amplitude: F64) -> Bool {
-  spectral_peaks(values).any(
+  spectrum.peaks(values).any(
     wave => wave.amplitude >= least_amplitude
       and wave.period.is_near(period, multiple_tolerance * period)
   )
@@ -153,44 +149,6 @@ fn has_wave_at(period: F64, values: [F64], least_amplitude: F64) -> Bool {
 fn likeness_at(heights: [Nanometers], distance: F64) -> F64 {
   lag = nearest(distance)
   math.sum(List.filled_by(heights.size / 2, i => F64(heights[i]) * F64(heights[i + lag])))
-}
-
-fn amplitude_at(values: [F64], period: F64) -> F64 {
-  var even = 0.0, odd = 0.0
-  for i, value in windowed(values) {
-    angle = tau * F64(i) / period
-    even += value * angle.cos()
-    odd += value * angle.sin()
-  }
-
-  even.hypot(odd)
-}
-
-// A Hann window keeps a strong wave from leaking over the others.
-fn windowed(values: [F64]) -> List<F64> {
-  count = F64(values.size)
-  List.filled_by(values.size, i => {
-    values[i] * (1.0 - (tau * (F64(i) + 0.5) / count).cos()) * 2.0 / count
-  })
-}
-
-// Returns the waves that stand above their neighbors in the spectrum, the longest first.
-fn spectral_peaks(values: [F64]) -> List<Wave> {
-  levels = fourier.magnitudes(windowed(values))
-  var waves = List<Wave>()
-  for i in 1..levels.size - 1 {
-    (before, level, after) = (levels[i - 1], levels[i], levels[i + 1])
-    if level < min_amplitude or level <= before or level < after { continue }
-
-    // The true peak is at the top of the parabola through these three.
-    offset = (after - before) / (2.0 * (2.0 * level - before - after))
-    waves.push(Wave {
-      period: F64(2 * (levels.size - 1)) / (F64(i) + offset),
-      amplitude: level + (after - before) * offset / 4.0,
-    })
-  }
-
-  waves
 }
 
 // Returns about 1 if the values repeat at this period, and about 0 if they're random. A smooth
