@@ -3,7 +3,10 @@ import extra/term_ui as ui
 import extra/tui { Frame, Key, Run, Style }
 import ./app { Action, App }
 import ./chart
-import ./report { Line }
+import ./explanation { explanation }
+import ./readings { readings }
+import ./report
+import ./wording { Line }
 
 const bindings: List<(Key, Action)> = [
   (:left, :move(:column(:back))),
@@ -81,7 +84,7 @@ fn plan(app: App, columns: Size, rows: Size) -> Plan {
     (wrapped(report.findings(app.inspection), columns), tui.wrap(help_line(), columns))
   usual = findings + details(app, columns) + help
   footer = if app.diagnosis is some(why) {
-    findings + wrapped(report.explanation(why, app.inspection.job), columns) + help
+    findings + wrapped(explanation(why, app.inspection.job), columns) + help
   } else {
     usual
   }
@@ -100,8 +103,8 @@ fn details(app: App, columns: Size) -> List<Line> {
   marks = report.marks_line(app.inspection).map(line => tui.wrap(line, columns)) else []
 
   // The readings don't wrap, since the chart would then change size as a cursor moved.
-  readings = report.readings(app.inspection, app.cursors, app.band, app.shows_stretch)
-  marks + readings.map(line => cut_to_fit(line, columns))
+  at_cursors = readings(app.inspection, app.cursors, app.band, app.shows_stretch)
+  marks + at_cursors.map(line => cut_to_fit(line, columns))
 }
 
 fn wrapped(lines: [Line], columns: Size) -> List<Line> {
