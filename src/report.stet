@@ -57,11 +57,6 @@ pub fn findings(found: Inspection) -> List<Line> {
     found.cutoff.length >= found.job.first_cutoff().length
   }
 
-  // No other cutoff passes a part that failed at that one.
-  claim if inspection.is_too_rough_at(found.job.first_cutoff(), found.trace, found.job) {
-    not says(result[at], "WITHIN LIMIT")
-  }
-
   // Once a part is TOO ROUGH at the first cutoff or a longer one, no cutoff after that passes it.
   claim if says(result[at], "WITHIN LIMIT") {
     every other: Cutoff {
