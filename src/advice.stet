@@ -38,7 +38,7 @@ pub fn advise(found: Inspection, parts: Split, is_wavy: Bool) -> Advice {
     return if found.doubt() is none { :no_change } else { :no_advice }
   }
 
-  if found.cutoff.length < found.job.first_cutoff().length
+  if found.is_below_first_cutoff()
       or found.cautions().any(caution => caution is :short_cutoff | :coarse_for_feed) {
     return :no_advice
   }

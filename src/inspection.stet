@@ -211,10 +211,15 @@ pub fn Inspection.cautions(self) -> List<Caution> {
   })
 }
 
+// Whether `c` has gone round to a shorter cutoff than the viewer started with.
+pub fn Inspection.is_below_first_cutoff(self) -> Bool {
+  @cutoff.length < @job.first_cutoff().length
+}
+
 // A cutoff that's too short takes roughness for waviness, so it can fail a part but not pass one.
 // If the drawing has its own cutoff, that's long enough whatever the marks are.
 fn Inspection.needs_longer_cutoff(self) -> Bool {
-  @cutoff.length < @job.first_cutoff().length
+  @is_below_first_cutoff()
     or (@job.cutoff is none and @cautions().any(caution => caution is :short_cutoff | :wide_marks))
 }
 
