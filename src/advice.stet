@@ -1,7 +1,7 @@
 // Says what to change for the next cut.
 import ./causes { Split }
 import ./inspection { Inspection, Job }
-import ./units { DialMillimeters }
+import ./units { DialMillimeters, from_microns }
 
 // An estimate has to be at most this much of the limit.
 const margin_percent = 90
@@ -13,7 +13,10 @@ const feed_step = 5
 const stock_noses: List<DialMillimeters> = [0.4, 0.8, 1.2, 1.6, 2.4]
 
 pub type Setting = feed | nose
+
+// An estimate is shown in hundredths of a µm.
 pub type RoundMicrons = Decimal(2)
+const nanometers_per_hundredth = 10
 
 // `estimate` is the Ra that this change alone should leave.
 pub data Change { setting: Setting, to: DialMillimeters, estimate: RoundMicrons }
@@ -84,7 +87,7 @@ spec fn scaled_sum(parts: Split, times: Int, over: Int, count: Int) -> Int {
 fn lower_feed(parts: Split, job: Job) -> Change? {
   claim if result is some(change) { is_sound(change, parts, job) }
 
-  count = max((job.feed.units - 1) / (1000 * feed_step) - least_feed / feed_step + 1, 0)
+  count = max((job.feed.units - 1) / from_microns(feed_step) - least_feed / feed_step + 1, 0)
 
   // As the feed rises, the estimate may fall at first, since a little of the marks can cancel the
   // other parts. Once it has risen it never falls again, so bisection finds the last that's enough.
@@ -102,7 +105,7 @@ fn feed_to_try(index: Int) -> DialMillimeters {
 }
 
 fn at_feed(index: Int, parts: Split, job: Job) -> Estimate {
-  (new, mine) = (1000 * feed_to_try(index).units, job.feed.units)
+  (new, mine) = (from_microns(feed_to_try(index).units), job.feed.units)
   estimate(parts, new * new, mine * mine)
 }
 
@@ -146,7 +149,8 @@ fn Estimate.change_to(self, setting: Setting, to: DialMillimeters, job: Job) -> 
   if not @is_enough(job) { return none }
 
   // It's rounded down if it would otherwise read as more than the margin allows.
-  nearest = Int((@total + 5 * @divisor) / (10 * @divisor))
-  most = job.limit.units * margin_percent / 1000
+  hundredth = nanometers_per_hundredth * @divisor
+  nearest = Int((@total + hundredth / 2) / hundredth)
+  most = job.limit.units * margin_percent / (100 * nanometers_per_hundredth)
   Change { setting, to, estimate: RoundMicrons.units(min(nearest, most)) }
 }

@@ -6,7 +6,7 @@ import ./sine { Sine }
 import ./units { Nanometers, nearest }
 
 // A wave that holds less of the band's mean square than this is left in the rest.
-const min_wave_share = 0.05
+const min_share_of_band = 0.05
 
 // Each pass corrects the average mark by the average of what it still leaves.
 const averaging_passes = 6
@@ -90,7 +90,7 @@ fn spans_turns(repeat: Repeat, turns: Int, found: Inspection) -> Bool {
 
 fn notable_wave(left: [Nanometers], band: [Nanometers]) -> Sine? {
   wave = try sine.wave_of(left)
-  if wave.holds(min_wave_share, band) { wave } else { none }
+  if wave.holds(min_share_of_band, band) { wave } else { none }
 }
 
 // Returns the average mark, centered on zero and repeated along the band. A mark is seldom a whole

@@ -16,6 +16,10 @@ const level_samples = 50
 // `sample` is the deepest point, and `depth` is how far that is below the mean line.
 pub data Scratch { sample: Size, depth: Nanometers }
 
+fn scratch_at(sample: Size, heights: [Nanometers]) -> Scratch {
+  Scratch { sample, depth: -heights[sample] }
+}
+
 // Returns the scratches between the unreliable ends, from left to right. `per_mark` is the number
 // of samples in a mark, if the surface has any.
 pub fn find(bands: Bands, layout: Layout, per_mark: Size? = none) -> List<Scratch> {
@@ -33,7 +37,7 @@ pub fn find(bands: Bands, layout: Layout, per_mark: Size? = none) -> List<Scratc
   valleys(heights, layout.head, layout.reliable_end(), rim: min(usual_low, 0))
     .filter(valley => -heights[valley.floor] > threshold)
     .filter(valley => is_cut_into_surface(bands, valley, layout.per_length))
-    .map(valley => Scratch { sample: valley.floor, depth: -heights[valley.floor] })
+    .map(valley => scratch_at(valley.floor, heights))
 }
 
 // Returns each valley between the unreliable ends that goes more than `depth` below the mean line,
@@ -72,7 +76,7 @@ pub fn deeper_than(depth: Nanometers, heights: [Nanometers], layout: Layout) -> 
 
   valleys(heights, layout.head, layout.reliable_end(), rim: 0)
     .filter(valley => -heights[valley.floor] > depth)
-    .map(valley => Scratch { sample: valley.floor, depth: -heights[valley.floor] })
+    .map(valley => scratch_at(valley.floor, heights))
 }
 
 // Whether these two samples, and all between them, are below the mean line.
@@ -108,7 +112,7 @@ pub fn deepest_valley(heights: [Nanometers], layout: Layout) -> Scratch? {
 
   reliable = heights[layout.head..layout.reliable_end()]
   sample = layout.head + try reliable.find_min_by(height => height)
-  if heights[sample] < 0 { Scratch { sample, depth: -heights[sample] } } else { none }
+  if heights[sample] < 0 { scratch_at(sample, heights) } else { none }
 }
 
 // Fills in the deepest valley but for its floor, if it's narrow. Otherwise a lone scratch in the

@@ -5,7 +5,7 @@ import ./marks { min_samples_per_mark }
 import ./units { Nanometers, nearest }
 
 // A wave holds at least this much of its profile's mean square, and repeats at least this often.
-const min_wave_share = 1.0 / 3.0
+const min_share_of_profile = 1.0 / 3.0
 const min_wave_repeats = 2.0
 
 // The spectrum shows at least four fifths of a peak's height, so a lower peak than the highest may
@@ -45,7 +45,7 @@ pub fn Sine.holds(self, share: F64, profile: [Nanometers]) -> Bool {
 pub fn Sine.is_wave_of(self, profile: [Nanometers]) -> Bool {
   // Rounding lets a wave that's exactly at a limit count, though its fit is a hair off.
   repeats = (100.0 * @frequency * F64(@count)).round() / 100.0
-  @holds(min_wave_share, profile)
+  @holds(min_share_of_profile, profile)
     and min_wave_repeats <= repeats <= F64(@count) / F64(min_samples_per_mark)
 }
 

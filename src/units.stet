@@ -12,6 +12,8 @@ pub type DialMillimeters = Decimal(3)
 pub const per_micron = 1000.0
 pub const per_millimeter = 1_000_000.0
 
+pub fn from_microns(length: Int) -> Nanometers { 1000 * length }
+
 pub fn nearest(x: F64) -> Int { x.round().to_int() else panic("a number is out of range") }
 
 pub fn microns(length: Nanometers) -> Text { "{Microns.units(length)} µm" }
