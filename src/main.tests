@@ -69,11 +69,16 @@ test "a file is measured, q quits, and the terminal is put back" {
   expect shown.contains("TOO ROUGH  Ra 0.999") and shown.contains("5 × 80 used of 480")
 }
 
+const readme: [u8] = embed "../README.md"
+
 test "the example in README.md runs as shown, and --um doesn't change it" {
   run_as_written()
   shown = screen_of(demo_job, "+++mm")
   expect has_finish(shown, "TOO ROUGH", 2.155)
   expect line_of(shown, "Cursors") == "0.6000 mm apart = 3.00 turns  B at 1.0700 mm, 5.570 µm"
+  expect readme.contains(
+    shown.replace("\u{a0}", " ").lines().map(line => line.trim_end()).join("\n")
+  )
   expect screen_of("{demo_job} --um", "+++mm") == shown
 }
 
